@@ -1,0 +1,31 @@
+# Notes
+
+## Open questions
+
+- **How large can a coordinate be?** The spec gives no range. Coordinates from -10^18 to 10^18 are
+  measured, since their products fit 128 bits, and any other is refused.
+- **Is an outline with no area a part?** If all its corners lie on one line, it's taken for a mistake
+  in the drawing and refused, and isn't given a width of 0.
+- **Are strips' widths whole numbers too?** The spec says that only of outlines, so a strip may have
+  a decimal width such as 12.7, which is read exactly.
+- **Do strips have a length, or does a cut need clearance?** The spec names neither. A strip is as
+  long as it needs to be, and a part may touch both of its sides.
+
+## Rules that must always hold
+
+1. A part is never given a strip that it sticks out of, when it's laid as the report says.
+2. Each part gets the narrowest listed strip that holds it, even with nothing to spare. It's turned
+   away only if no listed strip holds it at any angle.
+3. The measures are the true ones: at no angle is the part narrower, or its rectangle smaller, and no
+   two of its corners are farther apart than its span.
+4. The corners named beside a measure are the part's own, and they give that measure.
+5. Shifting or mirroring a part never changes its measurements.
+6. A mistake in the input is reported with its line, and no part of that job gets an answer.
+
+## Other rules
+
+- Of several rectangles with the least area, the one with the shortest side is reported, so that
+  mirroring a part can't change the sides.
+- Any other tie between corners goes to the first edge of the hull, counting counterclockwise from
+  its leftmost corner (the lowest, if there are two). So a mirrored part may name other corners.
+- Of strips with the same width, the one that's listed first is chosen.
