@@ -19,6 +19,11 @@ pub data Vector { x: Offset, y: Offset }
 
 pub fn Point.toward(self, other: Point) -> Vector { Vector { x: other.x - @x, y: other.y - @y } }
 
+// A quarter turn counterclockwise.
+pub fn Vector.turned_left(self) -> Vector { Vector { x: -@y, y: @x } }
+
+pub fn Vector.dot(self, other: Vector) -> i128 { i128(@x) * other.x + i128(@y) * other.y }
+
 // Positive if `other` points to the left of this vector, and 0 if they're parallel.
 pub fn Vector.cross(self, other: Vector) -> i128 { i128(@x) * other.y - i128(@y) * other.x }
 

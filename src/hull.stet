@@ -1,5 +1,5 @@
 // The convex hull of an outline, by Andrew's monotone chain.
-import ./geometry { Point, turns_left }
+import ./geometry { Point, Vector, turns_left }
 
 // The corners run counterclockwise from the least point, and the hull bends at each of them.
 pub type Hull { pub readonly corners: List<Point> }
@@ -15,6 +15,25 @@ pub fn Hull.around(outline: [Point]) -> Hull? {
   upper = chain(points.reversed())
   if lower.size == 2 and upper.size == 2 { return none }
   Hull { corners: lower[..lower.size - 1] + upper[..upper.size - 1] }
+}
+
+pub fn Hull.after(self, at: Size) -> Size {
+  if at + 1 == @corners.size { 0 } else { at + 1 }
+}
+
+fn Hull.before(self, at: Size) -> Size {
+  if at == 0 { @corners.size - 1 } else { at - 1 }
+}
+
+// The edge that leaves this corner.
+pub fn Hull.edge(self, at: Size) -> Vector { @corners[at].toward(@corners[@after(at)]) }
+
+// Returns the corner that's farthest in a direction, or if a whole edge is, the one that it leaves.
+// The search goes counterclockwise from `start`, so it's quick if that's just short of the answer.
+pub fn Hull.farthest(self, direction: Vector, start: Size) -> Size {
+  var at = start
+  while direction.dot(@edge(@before(at))) <= 0 or direction.dot(@edge(at)) > 0 { at = @after(at) }
+  at
 }
 
 // Returns the path from the first point to the last that keeps all of them on its left. The points

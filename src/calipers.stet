@@ -1,0 +1,48 @@
+// Rolls two pairs of parallel lines around a hull.
+import ./fraction { Fraction }
+import ./geometry { Point, Vector }
+import ./hull { Hull }
+
+// The calipers, closed on a part with one jaw flat against the hull's edge `from`-`to`. Think of
+// that edge as the floor. The other jaws touch the part at its `front` (which the edge points
+// toward), its `top` and its `back`.
+pub data Grip { from: Point, to: Point, front: Point, top: Point, back: Point } where from != to
+
+pub fn Grip.edge(self) -> Vector { @from.toward(@to) }
+
+// The distance from the floor to the top, squared.
+pub fn Grip.squared_height(self) -> Fraction {
+  Fraction.product_over(@scaled_height(), @scaled_height(), @squared_scale())
+}
+
+// The distance from the back to the front, squared.
+pub fn Grip.squared_length(self) -> Fraction {
+  Fraction.product_over(@scaled_length(), @scaled_length(), @squared_scale())
+}
+
+pub fn Grip.area(self) -> Fraction {
+  Fraction.product_over(@scaled_height(), @scaled_length(), @squared_scale())
+}
+
+// Multiplied by the length of the edge, the height and the length are whole numbers.
+fn Grip.scaled_height(self) -> i128 { @edge().cross(@from.toward(@top)) }
+fn Grip.scaled_length(self) -> i128 { @edge().dot(@back.toward(@front)) }
+fn Grip.squared_scale(self) -> i128 { @edge().dot(@edge()) }
+
+// Returns the grip on each edge of the hull. Each jaw goes on from where it last touched, so the
+// time is in proportion to the number of corners.
+pub fn roll(hull: Hull) -> List<Grip> {
+  corners = hull.corners
+  var grips = List<Grip>(), front: Size = 0, top: Size = 0, back: Size = 0
+  for at, from in corners {
+    forward = hull.edge(at)
+    upward = forward.turned_left()
+    front = hull.farthest(forward, front)
+    top = hull.farthest(upward, top)
+    back = hull.farthest(upward.turned_left(), back)
+    to = corners[hull.after(at)]
+    grips.push(Grip { from, to, front: corners[front], top: corners[top], back: corners[back] })
+  }
+
+  grips
+}

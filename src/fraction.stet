@@ -1,0 +1,24 @@
+// Exact fractions. A width is usually irrational, but its square is a fraction, so lengths are kept
+// and compared as their squares.
+import big { Nat }
+
+// A fraction that's 0 or more. It needn't be in lowest terms, so `==` doesn't compare values.
+pub data Fraction { numerator: Nat, denominator: Nat } where not denominator.is_zero()
+
+// Returns a * b / divisor.
+pub fn Fraction.product_over(a: i128, b: i128, divisor: i128) -> Fraction {
+  require a >= 0, b >= 0, divisor > 0
+
+  Fraction { numerator: natural(a).mul(natural(b)), denominator: natural(divisor) }
+}
+
+fn natural(n: i128) -> Nat {
+  require n >= 0
+
+  big.Integer.from_i128(n).magnitude
+}
+
+// Returns -1, 0 or 1, as this fraction is less than, equal to or greater than the other.
+pub fn Fraction.compare(self, other: Fraction) -> Int {
+  @numerator.mul(other.denominator).compare(other.numerator.mul(@denominator))
+}
