@@ -1,0 +1,67 @@
+// Picks a part's three measures from the grips on its hull.
+import ./calipers { Grip }
+import ./fraction { Fraction }
+import ./geometry { Point }
+import ./hull { Hull }
+
+pub data Span { from: Point, to: Point }
+
+pub fn Span.squared_length(self) -> Fraction { Fraction.product_over(@squared(), 1, 1) }
+
+fn Span.squared(self) -> i128 { @from.toward(@to).dot(@from.toward(@to)) }
+
+pub data Measures {
+  narrowest: Grip,  // Its height is the part's width.
+  longest: Span,
+  smallest: Grip,  // Its jaws are the sides of the rectangle of least area.
+}
+
+pub fn Measures.squared_width(self) -> Fraction { @narrowest.squared_height() }
+
+// Returns none if the outline's points all lie on one line.
+pub fn measure(outline: [Point]) -> Measures? {
+  grips = calipers.roll(try Hull.around(outline))
+  Measures { narrowest: narrowest(grips), longest: longest(grips), smallest: smallest(grips) }
+}
+
+// The squares of the rectangle's sides, with the shorter first.
+pub fn squared_sides(grip: Grip) -> (Fraction, Fraction) {
+  (height, length) = (grip.squared_height(), grip.squared_length())
+  if height.compare(length) <= 0 { (height, length) } else { (length, height) }
+}
+
+fn narrowest(grips: [Grip]) -> Grip {
+  var best = grips[0]
+  for grip in grips {
+    if grip.squared_height().compare(best.squared_height()) < 0 { best = grip }
+  }
+
+  best
+}
+
+// One end of the longest span starts an edge, and the other is the top of that edge's grip.
+fn longest(grips: [Grip]) -> Span {
+  var best = Span { from: grips[0].from, to: grips[0].top }
+  for grip in grips {
+    span = Span { from: grip.from, to: grip.top }
+    if span.squared() > best.squared() { best = span }
+  }
+
+  best
+}
+
+fn smallest(grips: [Grip]) -> Grip {
+  var best = grips[0]
+  for grip in grips {
+    if is_smaller(grip, best) { best = grip }
+  }
+
+  best
+}
+
+// Rectangles of one area may have different sides, as an acute triangle's three do. If the order of
+// the edges broke that tie, mirroring a part would change its measurements.
+fn is_smaller(grip: Grip, other: Grip) -> Bool {
+  order = grip.area().compare(other.area())
+  order < 0 or (order == 0 and squared_sides(grip).0.compare(squared_sides(other).0) < 0)
+}

@@ -1,0 +1,82 @@
+import ./geometry { max_coordinate }
+import ./model { Ratio }
+import ./samples { Sketch, drawn, points }
+
+fn values(found: Measures) -> List<Fraction> {
+  (short, long) = squared_sides(found.smallest)
+  [found.squared_width(), found.longest.squared_length(), found.smallest.area(), short, long]
+}
+
+fn equals(found: Fraction, expected: Ratio) -> Bool {
+  found.compare(Fraction.product_over(expected.over, 1, expected.under)) == 0
+}
+
+fn expect_as_model(sketch: Sketch) {
+  expected = model.answer(sketch) else {
+    expect measure(drawn(sketch)) is none
+    return
+  }
+
+  found = values(measure(drawn(sketch)) else panic("the model found an area"))
+  expect equals(found[0], expected.width)
+  expect equals(found[1], expected.span)
+  expect equals(found[2], expected.area)
+  expect equals(found[3], expected.short_side)
+}
+
+test "the measures match the model" (sketch: Sketch) { expect_as_model(sketch) }
+
+test "every outline on a grid of 3 by 3 matches the model" {
+  for chosen in 0..512 {
+    var sketch: Sketch = []
+    for cell in 0..9 {
+      if (chosen >> cell) % 2 == 1 { sketch.push((cell % 3, cell / 3)) }
+    }
+
+    expect_as_model(sketch)
+  }
+}
+
+// Together, these make every flip and quarter turn of the grid.
+data Move { flips_x: Bool, flips_y: Bool, swaps: Bool, dx: Shift, dy: Shift }
+type Shift = Int where 6 - max_coordinate <= it <= max_coordinate - 6
+
+fn Move.apply(self, point: Point) -> Point {
+  (x, y) = if @swaps { (point.y, point.x) } else { (point.x, point.y) }
+  Point { x: @dx + if @flips_x { -x } else { x }, y: @dy + if @flips_y { -y } else { y } }
+}
+
+fn expect_unchanged(outline: [Point], move: Move) {
+  moved = measure(outline.map(point => move.apply(point)))
+  original = measure(outline) else {
+    expect moved is none
+    return
+  }
+
+  after = values(moved else panic("moving an outline keeps its area"))
+  for at, before in values(original) { expect before.compare(after[at]) == 0 }
+}
+
+test "shifting or mirroring changes no measure" (sketch: Sketch, move: Move) {
+  expect_unchanged(drawn(sketch), move)
+}
+
+test "mirroring keeps the sides when three rectangles tie for the least area" {
+  flips_x = each(false, true)
+  move = Move { flips_x, flips_y: each(false, true), swaps: each(false, true), dx: 0, dy: 0 }
+  expect_unchanged(points([(0, 0), (6, 0), (2, 5)]), move)
+}
+
+test "the smallest rectangle needn't lie along the narrowest width" {
+  found = measure(points([(0, 0), (4, 0), (5, 4), (4, 5), (0, 4)])) else panic("it has an area")
+  expect found.narrowest != found.smallest
+}
+
+test "the largest square is measured exactly" {
+  far = max_coordinate
+  square = points([(-far, -far), (far, -far), (far, far), (-far, far)])
+  found = measure(square) else panic("it has an area")
+  expect found.squared_width().compare(Fraction.product_over(2 * far, 2 * far, 1)) == 0
+  expect found.longest.squared_length().compare(Fraction.product_over(4 * far, 2 * far, 1)) == 0
+  expect found.smallest.area().compare(Fraction.product_over(2 * far, 2 * far, 1)) == 0
+}
