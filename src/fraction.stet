@@ -22,3 +22,7 @@ fn natural(n: i128) -> Nat {
 pub fn Fraction.compare(self, other: Fraction) -> Int {
   @numerator.mul(other.denominator).compare(other.numerator.mul(@denominator))
 }
+
+pub fn Fraction.squared(self) -> Fraction {
+  Fraction { numerator: @numerator.mul(@numerator), denominator: @denominator.mul(@denominator) }
+}

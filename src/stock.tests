@@ -1,0 +1,28 @@
+type Tenths = Int where 1 <= it <= 40
+
+fn in_tenths(widths: [Tenths]) -> List<Strip> {
+  widths.map(tenths => {
+    Strip { name: "strip", width: Fraction.product_over(tenths, 1, 10), listed_width: "" }
+  })
+}
+
+test "a part that fits with nothing to spare is accepted" {
+  strips = in_tenths([30, 23, 24, 25])
+  squared_width = Fraction.product_over(12, 12, 25)
+  expect choose(strips, squared_width) == 2
+  expect strips.map(strip => strip.fits_exactly(squared_width)) == [false, false, true, false]
+}
+
+test "a part that's wider by a hair gets the next strip, or none" {
+  huge = i128.max_value()
+  just_over_one = Fraction.product_over(huge, 1, huge - 1)
+  expect choose(in_tenths([10, 11]), just_over_one) == 1
+  expect choose(in_tenths([10]), just_over_one) is none
+  expect choose([], just_over_one) is none
+}
+
+test "the first of the narrowest strips that are wide enough" (widths: List<Tenths>, part: Tenths) {
+  narrowest = widths.filter(width => width >= part).min()
+  expected = widths.find_where(width => narrowest == width)
+  expect choose(in_tenths(widths), Fraction.product_over(part, part, 100)) == expected
+}
