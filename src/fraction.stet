@@ -1,6 +1,7 @@
 // Exact fractions. A width is usually irrational, but its square is a fraction, so lengths are kept
 // and compared as their squares.
 import big { Nat }
+import system
 
 // A fraction that's 0 or more. It needn't be in lowest terms, so `==` doesn't compare values.
 pub data Fraction { numerator: Nat, denominator: Nat } where not denominator.is_zero()
@@ -10,6 +11,15 @@ pub fn Fraction.product_over(a: i128, b: i128, divisor: i128) -> Fraction {
   require a >= 0, b >= 0, divisor > 0
 
   Fraction { numerator: natural(a).mul(natural(b)), denominator: natural(divisor) }
+}
+
+// Reads a number such as 12 or 12.70. A point needs digits on both sides.
+pub fn Fraction.parse_decimal(text: Str) -> Fraction? {
+  (whole, after_point) = text.cut('.')
+  if whole.is_empty() or after_point == "" { return none }
+  places = after_point else ""
+  numerator = try Nat.parse_decimal("{whole}{places}", system.no_limit)
+  Fraction { numerator, denominator: Nat.from_u64(10).pow(places.size) }
 }
 
 fn natural(n: i128) -> Nat {

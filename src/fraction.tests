@@ -9,3 +9,14 @@ test "a difference of one part in 2^254 is noticed" {
   expect Fraction.product_over(n - 1, n + 1, n).compare(Fraction.product_over(n, n, n)) == -1
   expect Fraction.product_over(n, n, n).compare(Fraction.product_over(n, 1, 1)) == 0
 }
+
+test "a decimal is read exactly" (whole: u32, hundredths: u8) {
+  text = "{whole}.{(hundredths % 100).zero_pad(2)}"
+  found = Fraction.parse_decimal(text) else panic("it's a decimal")
+  expect found.compare(Fraction.product_over(Int(whole) * 100 + hundredths % 100, 1, 100)) == 0
+}
+
+test "only plain decimals are read" {
+  expect Fraction.parse_decimal(each("", ".", "1.", ".5", "1.2.3", "-1", "+1", "1e3", "1,5"))
+    is none
+}

@@ -1,0 +1,97 @@
+// Reads a job, which has a line for each strip and each part, in any order:
+//
+//     strip narrow 12.7
+//     part wedge 0,0 40,0 0,30  # A comment.
+import ./fraction { Fraction }
+import ./geometry { Coordinate, Point }
+import ./stock { Strip }
+
+pub data Part { name: Text, outline: List<Point>, line_number: Int }
+pub data Job { strips: List<Strip> = [], parts: List<Part> = [] }
+
+pub type Problem =
+  | not_utf8
+  | unknown_keyword(Text)
+  | incomplete_strip
+  | incomplete_part
+  | unprintable_name
+  | repeated_name(Text)
+  | bad_width(Text)
+  | bad_corner(Text)
+
+pub data Mistake { line_number: Int, problem: Problem }
+
+pub Mistake is Shown {
+  fn text(self) -> Text { "line {@line_number}: {describe(@problem)}" }
+}
+
+fn describe(problem: Problem) -> Text {
+  match problem {
+    :not_utf8 => "the text isn't UTF-8"
+    :unknown_keyword(word) => "expected 'strip' or 'part', but found '{word}'"
+    :incomplete_strip => "expected 'strip NAME WIDTH'"
+    :incomplete_part => "expected 'part NAME X,Y X,Y X,Y ...', with at least three corners"
+    :unprintable_name => "the name has a control character"
+    :repeated_name(name) => "'{name}' is already listed"
+    :bad_width(word) => "expected a width above 0, such as 25 or 12.7, but found '{word}'"
+    :bad_corner(word) => "expected X,Y in whole numbers from -10^18 to 10^18, but found '{word}'"
+  }
+}
+
+// Collects a job a line at a time. A strip and a part may share a name.
+pub type Reader {
+  pub readonly job: Job = Job {},
+  line_number: Int = 0,
+  strip_names: Set<Text> = Set(),
+  part_names: Set<Text> = Set(),
+}
+
+pub fn Reader.new() -> Reader { Reader {} }
+
+pub fn Reader.add_line(edit self, line: [u8]) {
+  @line_number += 1
+  @add_entry(line) catch problem { fail Mistake { line_number: @line_number, problem } }
+}
+
+fn Reader.add_entry(edit self, line: [u8]) {
+  text = line.utf8() else fail Problem.not_utf8
+  words = text.words().list()
+  comment_start = words.find_where(word => word.starts_with("#")) else words.size
+  match words[..comment_start] {
+    [] => {}
+    ["strip", name, width] => {
+      register(edit @strip_names, name)
+      @job.strips.push(Strip { name, width: parse_width(width), listed_width: width })
+    }
+    ["strip", ..] => fail Problem.incomplete_strip
+    ["part", name, _, _, _, ..] => {
+      register(edit @part_names, name)
+      outline = words[2..comment_start].map(word => parse_corner(word))
+      @job.parts.push(Part { name, outline, line_number: @line_number })
+    }
+    ["part", ..] => fail Problem.incomplete_part
+    [keyword, ..] => fail Problem.unknown_keyword(keyword)
+  }
+}
+
+// The report tells strips and parts apart only by their names.
+fn register(edit names: Set<Text>, name: Str) {
+  if name.char_list().any(char => char.is_unsafe_to_print()) { fail Problem.unprintable_name }
+  if names.has(name) { fail Problem.repeated_name(name) }
+  names.add(name)
+}
+
+fn parse_width(word: Str) -> Fraction {
+  width = Fraction.parse_decimal(word) else fail Problem.bad_width(word)
+  if width.numerator.is_zero() { fail Problem.bad_width(word) }
+  width
+}
+
+fn parse_corner(word: Str) -> Point { parse_point(word) else fail Problem.bad_corner(word) }
+
+fn parse_point(word: Str) -> Point? {
+  (x, y) = word.cut(',')
+  Point { x: try parse_coordinate(x), y: try parse_coordinate(try y) }
+}
+
+fn parse_coordinate(text: Str) -> Coordinate? { Coordinate.of(try text.to_int()) }

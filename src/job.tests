@@ -1,0 +1,54 @@
+import ./samples { points }
+
+fn parse(text: [u8]) -> Job {
+  var reader = Reader.new()
+  for line in text.split('\n') { reader.add_line(line) }
+  reader.job
+}
+
+test "strips and parts come in any order, among comments and blank lines" {
+  job = parse("# A job.\npart a#1 0,0\t+4,0  0,-3 # 9,9\n\n  strip a#1 2.40\n")
+  outline = points([(0, 0), (4, 0), (0, -3)])
+  expect job.parts == [Part { name: "a#1", outline, line_number: 2 }]
+  expect job.strips.map(strip => "{strip.name} {strip.listed_width}") == ["a#1 2.40"]
+  expect job.strips[0].width.compare(Fraction.product_over(12, 1, 5)) == 0
+}
+
+test "any outline reads back" (first: [Point; 3], more: List<Point>) {
+  outline = first + more
+  corners = outline.map(point => "{point.x},{point.y}").join(" ")
+  expect parse("part a {corners}").parts == [Part { name: "a", outline, line_number: 1 }]
+}
+
+fn expect_refused(line: [u8], problem: Problem) {
+  text = concat(["strip s 1\n\npart p 0,0 1,0 0,1\n", line])
+  _ = parse(text) catch mistake {
+    expect mistake == Mistake { line_number: 4, problem }
+    return
+  }
+
+  panic("the line was accepted")
+}
+
+test "a line of the wrong form is refused" {
+  expect_refused([0xff], :not_utf8)
+  expect_refused("Strip t 1", :unknown_keyword("Strip"))
+  expect_refused(each("strip", "strip t", "strip t 1 2", "strip t #1"), :incomplete_strip)
+  expect_refused(each("part", "part q 0,0 1,0", "part 0,0 1,0 0,1"), :incomplete_part)
+}
+
+test "a name is printable, and listed once" {
+  expect_refused(each("strip t\u{1b}[2J 1", "part \u{202e}q 0,0 1,0 0,1"), :unprintable_name)
+  expect_refused("strip s 2", :repeated_name("s"))
+  expect_refused("part p 0,0 2,0 0,2", :repeated_name("p"))
+}
+
+test "a width is a decimal above 0" {
+  word = each("0", "0.00", "-1", "wide", "1/2")
+  expect_refused("strip t {word}", :bad_width(word))
+}
+
+test "a corner is two whole numbers in range" {
+  word = each("1", "1,", ",1", "1,2,3", "1.5,2", "1000000000000000001,0", "0,-1000000000000000001")
+  expect_refused("part q 0,0 1,0 {word}", :bad_corner(word))
+}
