@@ -18,6 +18,7 @@ pub type Problem =
   | repeated_name(Text)
   | bad_width(Text)
   | bad_corner(Text)
+  | no_area(Text)
 
 pub data Mistake { line_number: Int, problem: Problem }
 
@@ -35,6 +36,7 @@ fn describe(problem: Problem) -> Text {
     :repeated_name(name) => "'{name}' is already listed"
     :bad_width(word) => "expected a width above 0, such as 25 or 12.7, but found '{word}'"
     :bad_corner(word) => "expected X,Y in whole numbers from -10^18 to 10^18, but found '{word}'"
+    :no_area(name) => "'{name}' has no area, since its corners all lie on one line"
   }
 }
 

@@ -1,0 +1,27 @@
+#!/bin/sh
+# Runs large jobs through the built program, $PROGRAM. Calipers that started over at each edge would
+# need some 10^10 steps for the first one.
+set -eu
+
+# Two parabolas make a lens with 200,000 corners, all on its hull. It's 100,000 across at its tips.
+awk 'BEGIN {
+  n = 50000
+  printf "strip snug 100000\npart lens"
+  for (x = -n; x <= n; x++) printf " %d,%.0f %d,%.0f", x, n * n - x * x, x, x * x - n * n
+  print ""
+}' > job
+"$PROGRAM" job > out
+grep -qF 'width      ~100000.000 (squared: ' out
+grep -qF 'span       5000000000 (squared: 25000000000000000000)' out
+grep -qF 'strip      snug (100000 wide)' out
+
+# Each tilted square has a side of 5 times its number, and so fits exactly one of 100 strips.
+awk 'BEGIN {
+  for (n = 100; n >= 1; n--) print "strip s" n, 5 * n
+  for (i = 0; i < 20000; i++) {
+    n = i % 100 + 1
+    print "part p" i, "0,0", 4 * n "," 3 * n, n "," 7 * n, (-3 * n) "," 4 * n
+  }
+}' > job
+"$PROGRAM" job > out
+test "$(grep -c 'with nothing to spare' out)" = 20000
