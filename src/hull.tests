@@ -21,14 +21,14 @@ test "the slightest bend counts, at the largest coordinates" {
   expect corners_of(sliver) == points([sliver[0], sliver[2], sliver[1]])
 }
 
-fn side(a: Point, b: Point, c: Point) -> Int {
+fn bend(a: Point, b: Point, c: Point) -> Int {
   (b.x - a.x) * (c.y - a.y) - (b.y - a.y) * (c.x - a.x)
 }
 
 test "the hull is the rubber band around the outline" (sketch: Sketch) {
   outline = drawn(sketch)
   hull = Hull.around(outline) else {
-    expect outline.all(a => outline.all(b => outline.all(c => side(a, b, c) == 0)))
+    expect outline.all(a => outline.all(b => outline.all(c => bend(a, b, c) == 0)))
     return
   }
 
@@ -37,7 +37,7 @@ test "the hull is the rubber band around the outline" (sketch: Sketch) {
   for at, corner in corners {
     next = corners[(at + 1) % corners.size]
     expect outline.has(corner) and corners.count(other => other == corner) == 1
-    expect outline.all(point => side(corner, next, point) >= 0)
-    expect side(corner, next, corners[(at + 2) % corners.size]) > 0
+    expect outline.all(point => bend(corner, next, point) >= 0)
+    expect bend(corner, next, corners[(at + 2) % corners.size]) > 0
   }
 }
