@@ -1,12 +1,34 @@
 // Rolls two pairs of parallel lines around a hull.
 import ./fraction { Fraction }
 import ./geometry { Point, Vector }
-import ./hull { Hull }
+import ./hull { Hull, following }
+import ./plane { Arrow, arrow, is_farthest, is_first_farthest }
+import ./proofs/sectors
 
 // The calipers, closed on a part with one jaw flat against the hull's edge `from`-`to`. Think of
 // that edge as the floor. The other jaws touch the part at its `front` (which the edge points
 // toward), its `top` and its `back`.
 pub data Grip { from: Point, to: Point, front: Point, top: Point, back: Point } where from != to
+
+pub spec fn Grip.heading(self) -> Arrow { arrow(@from, @to) }
+
+// Every jaw touches the outline at one of its points, and none cuts into it.
+pub spec fn Grip.is_closed_on(self, outline: [Point]) -> Bool {
+  outline.has(@to)
+    and is_farthest(@from, @heading().right(), outline)
+    and is_farthest(@front, @heading(), outline)
+    and is_first_farthest(@top, @heading().left(), outline)
+    and is_farthest(@back, @heading().opposite(), outline)
+}
+
+pub spec fn grips_each_edge(grips: [Grip], corners: [Point], outline: [Point]) -> Bool {
+  grips.size == corners.size
+    and every at, grip in grips { grip.is_on_edge(corners, at) and grip.is_closed_on(outline) }
+}
+
+pub spec fn Grip.is_on_edge(self, corners: [Point], at: Int) -> Bool {
+  0 <= at < corners.size and @from == corners[at] and @to == corners[following(corners, at)]
+}
 
 pub fn Grip.edge(self) -> Vector { @from.toward(@to) }
 
@@ -32,9 +54,17 @@ fn Grip.squared_scale(self) -> i128 { @edge().dot(@edge()) }
 // Returns the grip on each edge of the hull. Each jaw goes on from where it last touched, so the
 // time is in proportion to the number of corners.
 pub fn roll(hull: Hull) -> List<Grip> {
+  claim grips_each_edge(result, hull.corners, hull.outline)
+
   corners = hull.corners
   var grips = List<Grip>(), front: Size = 0, top: Size = 0, back: Size = 0
   for at, from in corners {
+    invariant grips.size == at, front < corners.size, top < corners.size, back < corners.size
+    invariant every done, grip in grips {
+      grip.is_on_edge(corners, done) and grip.is_closed_on(hull.outline)
+    }
+
+    proof sectors.edge_is_outermost(corners, hull.outline, at)
     forward = hull.edge(at)
     upward = forward.turned_left()
     front = hull.farthest(forward, front)

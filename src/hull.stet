@@ -1,6 +1,7 @@
 // The convex hull of an outline, by Andrew's monotone chain.
 import ./geometry { Point, Vector, turns_left }
-import ./plane { Arrow, arrow, cross, is_flat, none_right_of, side }
+import ./plane { Arrow, arrow, cross, is_first_farthest, is_flat, leader, none_right_of, side }
+import ./proofs/sectors
 
 part proofs/hull
 
@@ -63,8 +64,25 @@ pub fn Hull.edge(self, at: Size) -> Vector { @corners[at].toward(@corners[@after
 // Returns the corner that's farthest in a direction, or if a whole edge is, the one that it leaves.
 // The search goes counterclockwise from `start`, so it's quick if that's just short of the answer.
 pub fn Hull.farthest(self, direction: Vector, start: Size) -> Size {
+  proved require start < @corners.size, plane.of(direction).is_direction()
+  claim result < @corners.size, is_first_farthest(@corners[result], plane.of(direction), @outline)
+  claim terminates
+
+  spec heading = plane.of(direction)
+  spec goal = leader(@corners, heading)
+  proof sectors.leader_owns_direction(@corners, @outline, heading)
+  proof sectors.sector_by_edges(@corners, @outline, goal, heading)
   var at = start
-  while direction.dot(@edge(@before(at))) <= 0 or direction.dot(@edge(at)) > 0 { at = @after(at) }
+  while direction.dot(@edge(@before(at))) <= 0 or direction.dot(@edge(at)) > 0 {
+    invariant at < @corners.size, 0 <= goal < @corners.size
+    decreases if at <= goal { goal - at } else { goal + @corners.size - at }
+
+    prove at != goal
+    at = @after(at)
+  }
+
+  proof sectors.sector_by_edges(@corners, @outline, at, heading)
+  proof sectors.farthest_in_its_sector(@corners, @outline, at, heading)
   at
 }
 
