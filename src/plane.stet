@@ -70,3 +70,40 @@ pub spec fn leader(points: [Point], direction: Arrow) -> Int {
   earlier = leader(points[..last], direction)
   if leads(direction, points[earlier], points[last]) { earlier } else { last }
 }
+
+// The distance between two parallel lines that close on the points, multiplied by the length of the
+// arrow, which points from one line to the other.
+pub spec fn extent(points: [Point], direction: Arrow) -> Int {
+  opaque
+  if points.size == 0 { return 0 }
+  reach(direction, points[leader(points, direction)])
+    - reach(direction, points[leader(points, direction.opposite())])
+}
+
+pub spec fn square(n: Int) -> Int { n * n }
+
+// A fraction for claims. One with `under` at 0 is what an arrow with no length measures.
+pub spec data Ratio { over: Int, under: Int }
+
+pub spec fn Ratio.is_at_most(self, other: Ratio) -> Bool {
+  opaque
+  @over * other.under <= other.over * @under
+}
+
+pub spec fn Ratio.equals(self, other: Ratio) -> Bool {
+  @is_at_most(other) and other.is_at_most(self)
+}
+
+pub spec fn squared_width_across(points: [Point], direction: Arrow) -> Ratio {
+  Ratio { over: square(extent(points, direction)), under: dot(direction, direction) }
+}
+
+// The area of the enclosing rectangle that has a side in this direction.
+pub spec fn area_along(points: [Point], direction: Arrow) -> Ratio {
+  Ratio {
+    over: extent(points, direction) * extent(points, direction.left()),
+    under: dot(direction, direction),
+  }
+}
+
+pub spec fn squared_distance(a: Point, b: Point) -> Int { dot(arrow(a, b), arrow(a, b)) }
