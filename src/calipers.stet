@@ -2,7 +2,10 @@
 import ./fraction { Fraction }
 import ./geometry { Point, Vector }
 import ./hull { Hull, following }
-import ./plane { Arrow, arrow, is_farthest, is_first_farthest }
+import ./plane {
+  Arrow, Ratio, arrow, dot, square, is_farthest, is_first_farthest, squared_width_across,
+}
+import ./proofs/opposites
 import ./proofs/sectors
 
 // The calipers, closed on a part with one jaw flat against the hull's edge `from`-`to`. Think of
@@ -30,10 +33,29 @@ pub spec fn Grip.is_on_edge(self, corners: [Point], at: Int) -> Bool {
   0 <= at < corners.size and @from == corners[at] and @to == corners[following(corners, at)]
 }
 
+pub spec fn Grip.exact_squared_height(self) -> Ratio {
+  Ratio {
+    over: square(dot(@heading().left(), arrow(@from, @top))),
+    under: dot(@heading(), @heading()),
+  }
+}
+
+pub proof fn height_is_the_width(grip: Grip, outline: [Point]) {
+  require grip.is_closed_on(outline)
+  claim grip.exact_squared_height() == squared_width_across(outline, grip.heading().left())
+  claim grip.exact_squared_height().over >= 0, grip.exact_squared_height().under > 0
+
+  prove grip.heading().left().opposite() == grip.heading().right()
+
+  opposites.extent_between(outline, grip.heading().left(), grip.from, grip.top)
+}
+
 pub fn Grip.edge(self) -> Vector { @from.toward(@to) }
 
 // The distance from the floor to the top, squared.
 pub fn Grip.squared_height(self) -> Fraction {
+  claim result.value() == @exact_squared_height()
+
   Fraction.product_over(@scaled_height(), @scaled_height(), @squared_scale())
 }
 

@@ -2,13 +2,21 @@
 // and compared as their squares.
 import big { Nat }
 import system
+import ./plane { Ratio }
 
 // A fraction that's 0 or more. It needn't be in lowest terms, so `==` doesn't compare values.
 pub data Fraction { numerator: Nat, denominator: Nat } where not denominator.is_zero()
 
+pub spec fn Fraction.value(self) -> Ratio {
+  claim result.over >= 0, result.under > 0
+
+  Ratio { over: @numerator.value(), under: @denominator.value() }
+}
+
 // Returns a * b / divisor.
 pub fn Fraction.product_over(a: i128, b: i128, divisor: i128) -> Fraction {
   require a >= 0, b >= 0, divisor > 0
+  claim result.value() == Ratio { over: a * b, under: divisor }
 
   Fraction { numerator: natural(a).mul(natural(b)), denominator: natural(divisor) }
 }
@@ -24,12 +32,16 @@ pub fn Fraction.parse_decimal(text: Str) -> Fraction? {
 
 fn natural(n: i128) -> Nat {
   require n >= 0
+  claim result.value() == n
 
   big.Integer.from_i128(n).magnitude
 }
 
 // Returns -1, 0 or 1, as this fraction is less than, equal to or greater than the other.
 pub fn Fraction.compare(self, other: Fraction) -> Int {
+  claim (result <= 0) == @value().is_at_most(other.value())
+  claim (result >= 0) == other.value().is_at_most(@value())
+
   @numerator.mul(other.denominator).compare(other.numerator.mul(@denominator))
 }
 

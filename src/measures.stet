@@ -3,6 +3,11 @@ import ./calipers { Grip }
 import ./fraction { Fraction }
 import ./geometry { Point }
 import ./hull { Hull }
+import ./plane { Arrow, is_flat, squared_width_across }
+import ./proofs/angles
+import ./proofs/sectors
+
+part proofs/measures
 
 pub data Span { from: Point, to: Point }
 
@@ -18,10 +23,32 @@ pub data Measures {
 
 pub fn Measures.squared_width(self) -> Fraction { @narrowest.squared_height() }
 
+// The grip measures the outline's width at one angle, and it's no narrower at any other.
+pub spec fn is_narrowest(grip: Grip, outline: [Point]) -> Bool {
+  grip.is_closed_on(outline)
+    and grip.exact_squared_height() == squared_width_across(outline, grip.heading().left())
+    and every direction: Arrow {
+      if direction.is_direction() {
+        grip.exact_squared_height().is_at_most(squared_width_across(outline, direction))
+      }
+    }
+}
+
 // Returns none if the outline's points all lie on one line.
 pub fn measure(outline: [Point]) -> Measures? {
-  grips = calipers.roll(try Hull.around(outline))
-  Measures { narrowest: narrowest(grips), longest: longest(grips), smallest: smallest(grips) }
+  claim (result is none) == is_flat(outline)
+  claim if result is some(found) { is_narrowest(found.narrowest, outline) }
+
+  wrapped = try Hull.around(outline)
+  grips = calipers.roll(wrapped)
+  found = Measures {
+    narrowest: narrowest(grips),
+    longest: longest(grips),
+    smallest: smallest(grips),
+  }
+
+  proof lowest_grip_is_narrowest(wrapped.corners, outline, grips, found.narrowest)
+  found
 }
 
 // The squares of the rectangle's sides, with the shorter first.
@@ -31,8 +58,14 @@ pub fn squared_sides(grip: Grip) -> (Fraction, Fraction) {
 }
 
 fn narrowest(grips: [Grip]) -> Grip {
+  claim grips.has(result), is_lowest(result, grips)
+
   var best = grips[0]
-  for grip in grips {
+  for at, grip in grips {
+    invariant grips.has(best), is_lowest(best, grips[..at])
+
+    proof lower_of_two(best, grip, grips[..at])
+    prove grips[..at + 1] == grips[..at] + [grip]
     if grip.squared_height().compare(best.squared_height()) < 0 { best = grip }
   }
 

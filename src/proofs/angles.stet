@@ -1,0 +1,198 @@
+// Why it's enough to measure at the hull's edges. Between two angles at which a jaw lies on an
+// edge, neither the width nor the area dips below what it is at both of them.
+import ../geometry { Point }
+import ../hull { wraps }
+import ../plane { Arrow, Ratio, area_along, cross, dot, extent, square, squared_width_across }
+import ./opposites { gap, is_normal, overlap, same_contacts, turned_right }
+import ./sectors { Sector, edge_at }
+
+// The geometric mean of two numbers is at most their average.
+proof fn means(a: Int, b: Int, low: Int) {
+  require a >= 0, b >= 0, low * low <= a * b
+  claim 2 * low <= a + b
+
+  prove (a - b) * (a - b) >= 0
+  prove (2 * low) * (2 * low) <= (a + b) * (a + b)
+
+  if 2 * low > a + b { squares_keep_order(a + b, 2 * low) }
+}
+
+pub proof fn squares_keep_order(a: Int, b: Int) {
+  require a >= 0, b >= 0
+  claim (a <= b) == (a * a <= b * b), (a < b) == (a * a < b * b)
+
+  prove b * b - a * a == (b - a) * (b + a)
+}
+
+pub proof fn products_keep_order(a: Int, b: Int, c: Int, d: Int) {
+  require 0 <= a <= b, 0 <= c <= d
+  claim 0 <= a * c <= b * d
+
+  mul_monotonic(a, b, c)
+  mul_monotonic(c, d, b)
+}
+
+pub proof fn scaling_keeps_order(a: Int, b: Int, factor: Int) {
+  require factor > 0
+  claim (a * factor <= b * factor) == (a <= b)
+}
+
+// How far dot(x, p) * dot(y, q) is above `floor` times dot(x, y), scaled to a whole number.
+spec fn surplus(floor: Ratio, p: Arrow, q: Arrow, x: Arrow, y: Arrow) -> Int {
+  opaque
+  dot(x, p) * dot(y, q) * floor.under - floor.over * dot(x, y)
+}
+
+proof fn mixed_surplus(floor: Ratio, p: Arrow, q: Arrow, u: Arrow, v: Arrow) {
+  require floor.over >= 0, floor.under > 0
+  require dot(u, p) >= 0, dot(u, q) >= 0, dot(v, p) >= 0, dot(v, q) >= 0
+  require surplus(floor, p, q, u, u) >= 0, surplus(floor, p, q, v, v) >= 0
+  claim surplus(floor, p, q, u, v) + surplus(floor, p, q, v, u) >= 0
+
+  prove dot(u, u) * dot(v, v) == dot(u, v) * dot(u, v) + cross(u, v) * cross(u, v)
+  prove dot(u, u) >= 0
+    and dot(v, v) >= 0
+    and cross(u, v) * cross(u, v) >= 0
+    and dot(u, v) == dot(v, u)
+
+  mixed_terms(
+    floor.over,
+    floor.under,
+    dot(u, p),
+    dot(u, q),
+    dot(v, p),
+    dot(v, q),
+    dot(u, u),
+    dot(v, v),
+    dot(u, v),
+  )
+}
+
+proof fn mixed_terms(
+  over: Int,
+  under: Int,
+  up: Int,
+  uq: Int,
+  vp: Int,
+  vq: Int,
+  uu: Int,
+  vv: Int,
+  uv: Int,
+) {
+  require over >= 0,
+    under > 0,
+    up >= 0,
+    uq >= 0,
+    vp >= 0,
+    vq >= 0,
+    uu >= 0,
+    vv >= 0,
+    uv * uv <= uu * vv
+  require over * uu <= up * uq * under, over * vv <= vp * vq * under
+  claim 2 * (over * uv) <= up * vq * under + vp * uq * under
+
+  products_keep_order(over * uu, up * uq * under, over * vv, vp * vq * under)
+  mul_monotonic(uv * uv, uu * vv, over * over)
+  means(up * vq * under, vp * uq * under, over * uv)
+}
+
+proof fn surplus_is_linear(
+  floor: Ratio,
+  p: Arrow,
+  q: Arrow,
+  u: Arrow,
+  v: Arrow,
+  x: Arrow,
+  y: Arrow,
+) {
+  claim cross(u, v) * surplus(floor, p, q, x, y)
+    == cross(x, v) * surplus(floor, p, q, u, y) + cross(u, x) * surplus(floor, p, q, v, y)
+  claim cross(u, v) * surplus(floor, p, q, y, x)
+    == cross(x, v) * surplus(floor, p, q, y, u) + cross(u, x) * surplus(floor, p, q, y, v)
+}
+
+proof fn no_dip(floor: Ratio, p: Arrow, q: Arrow, sector: Sector, direction: Arrow) {
+  require floor.over >= 0, floor.under > 0, sector.covers(direction)
+  require dot(sector.first, p) >= 0,
+    dot(sector.first, q) >= 0,
+    dot(sector.last, p) >= 0,
+    dot(sector.last, q) >= 0
+  require floor.is_at_most(product_at(p, q, sector.first)),
+    floor.is_at_most(product_at(p, q, sector.last))
+  claim floor.is_at_most(product_at(p, q, direction))
+
+  // The direction, times `scale`, is a * u + b * v.
+  (u, v) = (sector.first, sector.last)
+  (a, b, scale) = (cross(direction, v), cross(u, direction), cross(u, v))
+  surplus_tells_order(floor, p, q, u)
+  surplus_tells_order(floor, p, q, v)
+  surplus_tells_order(floor, p, q, direction)
+  mixed_surplus(floor, p, q, u, v)
+  mixed = surplus(floor, p, q, u, v) + surplus(floor, p, q, v, u)
+  surplus_is_linear(floor, p, q, u, v, direction, direction)
+  surplus_is_linear(floor, p, q, u, v, direction, u)
+  surplus_is_linear(floor, p, q, u, v, direction, v)
+  prove scale * scale * surplus(floor, p, q, direction, direction)
+    == a * a * surplus(floor, p, q, u, u) + a * b * mixed + b * b * surplus(floor, p, q, v, v)
+  weighted_sum(
+    scale,
+    a,
+    b,
+    surplus(floor, p, q, direction, direction),
+    surplus(floor, p, q, u, u),
+    mixed,
+    surplus(floor, p, q, v, v),
+  )
+}
+
+proof fn weighted_sum(scale: Int, a: Int, b: Int, total: Int, x: Int, y: Int, z: Int) {
+  require scale > 0, a >= 0, b >= 0, x >= 0, y >= 0, z >= 0
+  require scale * scale * total == a * a * x + a * b * y + b * b * z
+  claim total >= 0
+}
+
+spec fn product_at(p: Arrow, q: Arrow, direction: Arrow) -> Ratio {
+  Ratio { over: dot(direction, p) * dot(direction, q), under: dot(direction, direction) }
+}
+
+proof fn surplus_tells_order(floor: Ratio, p: Arrow, q: Arrow, x: Arrow) {
+  claim floor.is_at_most(product_at(p, q, x)) == (surplus(floor, p, q, x, x) >= 0)
+}
+
+pub proof fn half_turn_keeps_width(outline: [Point], direction: Arrow) {
+  claim squared_width_across(outline, direction.left())
+    == squared_width_across(outline, direction.right())
+
+  opposites.extent_ignores_sign(outline, direction.left())
+  prove direction.left().opposite() == direction.right()
+}
+
+pub proof fn least_width_is_at_an_edge(
+  corners: [Point],
+  outline: [Point],
+  floor: Ratio,
+  direction: Arrow,
+) {
+  require wraps(corners, outline), floor.over >= 0, floor.under > 0, direction.is_direction()
+  require every at in 0..corners.size {
+    floor.is_at_most(squared_width_across(outline, edge_at(corners, at).left()))
+  }
+
+  claim floor.is_at_most(squared_width_across(outline, direction))
+
+  prove every at in 0..corners.size {
+    floor.is_at_most(squared_width_across(outline, edge_at(corners, at).right()))
+  } by {
+    half_turn_keeps_width(outline, edge_at(corners, at))
+  }
+
+  (sector, across) = (same_contacts(corners, direction), gap(corners, direction))
+  opposites.contacts_change_at_edges(corners, outline, direction)
+  opposites.extent_is_linear(corners, outline, direction, direction)
+  opposites.extent_is_linear(corners, outline, direction, sector.first)
+  opposites.extent_is_linear(corners, outline, direction, sector.last)
+  prove squared_width_across(outline, sector.first) == product_at(across, across, sector.first)
+  prove squared_width_across(outline, sector.last) == product_at(across, across, sector.last)
+  prove squared_width_across(outline, direction) == product_at(across, across, direction)
+  no_dip(floor, across, across, sector, direction)
+}

@@ -1,0 +1,51 @@
+// The best of the grips is the best at any angle.
+part of measures
+
+spec fn is_lowest(best: Grip, grips: [Grip]) -> Bool {
+  every grip in grips {
+    best.exact_squared_height().is_at_most(grip.exact_squared_height())
+  }
+}
+
+proof fn edge_has_a_length(grip: Grip) { claim plane.dot(grip.heading(), grip.heading()) > 0 }
+
+proof fn lower_of_two(best: Grip, next: Grip, grips: [Grip]) {
+  require is_lowest(best, grips)
+  claim if best.exact_squared_height().is_at_most(next.exact_squared_height()) {
+    is_lowest(best, grips + [next])
+  } else {
+    is_lowest(next, grips + [next])
+  }
+
+  (new, had) = (next.exact_squared_height(), best.exact_squared_height())
+  if not had.is_at_most(new) {
+    prove new.is_at_most(had) and new.is_at_most(new)
+    prove every grip in grips { new.is_at_most(grip.exact_squared_height()) } by {
+      edge_has_a_length(best)
+      edge_has_a_length(next)
+      edge_has_a_length(grip)
+      plane.ratios_are_ordered(new, had, grip.exact_squared_height())
+    }
+  }
+}
+
+proof fn lowest_grip_is_narrowest(corners: [Point], outline: [Point], grips: [Grip], best: Grip) {
+  require hull.wraps(corners, outline), calipers.grips_each_edge(grips, corners, outline)
+  require grips.has(best), is_lowest(best, grips)
+  claim is_narrowest(best, outline)
+
+  floor = best.exact_squared_height()
+  calipers.height_is_the_width(best, outline)
+  prove every at in 0..corners.size {
+    floor.is_at_most(squared_width_across(outline, sectors.edge_at(corners, at).left()))
+  } by {
+    prove grips[at].is_on_edge(corners, at) and grips[at].heading() == sectors.edge_at(corners, at)
+    calipers.height_is_the_width(grips[at], outline)
+  }
+
+  prove every direction: Arrow {
+    if direction.is_direction() { floor.is_at_most(squared_width_across(outline, direction)) }
+  } by {
+    angles.least_width_is_at_an_edge(corners, outline, floor, direction)
+  }
+}
