@@ -3,7 +3,8 @@ import ./fraction { Fraction }
 import ./geometry { Point, Vector }
 import ./hull { Hull, following }
 import ./plane {
-  Arrow, Ratio, arrow, dot, square, is_farthest, is_first_farthest, squared_width_across,
+  Arrow, Ratio, area_along, arrow, dot, square, is_farthest, is_first_farthest,
+  squared_width_across,
 }
 import ./proofs/opposites
 import ./proofs/sectors
@@ -40,6 +41,29 @@ pub spec fn Grip.exact_squared_height(self) -> Ratio {
   }
 }
 
+pub spec fn Grip.exact_squared_length(self) -> Ratio {
+  Ratio { over: square(dot(@heading(), arrow(@back, @front))), under: dot(@heading(), @heading()) }
+}
+
+pub spec fn Grip.exact_area(self) -> Ratio {
+  Ratio {
+    over: dot(@heading(), arrow(@back, @front)) * dot(@heading().left(), arrow(@from, @top)),
+    under: dot(@heading(), @heading()),
+  }
+}
+
+pub proof fn jaws_make_the_rectangle(grip: Grip, outline: [Point]) {
+  require grip.is_closed_on(outline)
+  claim grip.exact_squared_length() == squared_width_across(outline, grip.heading())
+  claim grip.exact_area() == area_along(outline, grip.heading())
+  claim grip.exact_area().over >= 0, grip.exact_area().under > 0
+
+  prove grip.heading().left().opposite() == grip.heading().right()
+
+  opposites.extent_between(outline, grip.heading().left(), grip.from, grip.top)
+  opposites.extent_between(outline, grip.heading(), grip.back, grip.front)
+}
+
 pub proof fn height_is_the_width(grip: Grip, outline: [Point]) {
   require grip.is_closed_on(outline)
   claim grip.exact_squared_height() == squared_width_across(outline, grip.heading().left())
@@ -61,10 +85,14 @@ pub fn Grip.squared_height(self) -> Fraction {
 
 // The distance from the back to the front, squared.
 pub fn Grip.squared_length(self) -> Fraction {
+  claim result.value() == @exact_squared_length()
+
   Fraction.product_over(@scaled_length(), @scaled_length(), @squared_scale())
 }
 
 pub fn Grip.area(self) -> Fraction {
+  claim result.value() == @exact_area()
+
   Fraction.product_over(@scaled_height(), @scaled_length(), @squared_scale())
 }
 

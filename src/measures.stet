@@ -3,7 +3,7 @@ import ./calipers { Grip }
 import ./fraction { Fraction }
 import ./geometry { Point }
 import ./hull { Hull }
-import ./plane { Arrow, is_flat, squared_width_across }
+import ./plane { Arrow, area_along, is_flat, squared_width_across }
 import ./proofs/angles
 import ./proofs/sectors
 
@@ -34,10 +34,22 @@ pub spec fn is_narrowest(grip: Grip, outline: [Point]) -> Bool {
     }
 }
 
+// The grip's jaws are an enclosing rectangle, and none at any other angle has less area.
+pub spec fn is_smallest(grip: Grip, outline: [Point]) -> Bool {
+  grip.is_closed_on(outline)
+    and grip.exact_squared_height() == squared_width_across(outline, grip.heading().left())
+    and grip.exact_squared_length() == squared_width_across(outline, grip.heading())
+    and grip.exact_area() == area_along(outline, grip.heading())
+    and every direction: Arrow {
+      if direction.is_direction() { grip.exact_area().is_at_most(area_along(outline, direction)) }
+    }
+}
+
 // Returns none if the outline's points all lie on one line.
 pub fn measure(outline: [Point]) -> Measures? {
   claim (result is none) == is_flat(outline)
   claim if result is some(found) { is_narrowest(found.narrowest, outline) }
+  claim if result is some(found) { is_smallest(found.smallest, outline) }
 
   wrapped = try Hull.around(outline)
   grips = calipers.roll(wrapped)
@@ -48,6 +60,7 @@ pub fn measure(outline: [Point]) -> Measures? {
   }
 
   proof lowest_grip_is_narrowest(wrapped.corners, outline, grips, found.narrowest)
+  proof least_grip_is_smallest(wrapped.corners, outline, grips, found.smallest)
   found
 }
 
@@ -84,8 +97,14 @@ fn longest(grips: [Grip]) -> Span {
 }
 
 fn smallest(grips: [Grip]) -> Grip {
+  claim grips.has(result), has_least_area(result, grips)
+
   var best = grips[0]
-  for grip in grips {
+  for at, grip in grips {
+    invariant grips.has(best), has_least_area(best, grips[..at])
+
+    proof lesser_of_two(best, grip, grips[..at])
+    prove grips[..at + 1] == grips[..at] + [grip]
     if is_smaller(grip, best) { best = grip }
   }
 
@@ -95,6 +114,12 @@ fn smallest(grips: [Grip]) -> Grip {
 // Rectangles of one area may have different sides, as an acute triangle's three do. If the order of
 // the edges broke that tie, mirroring a part would change its measurements.
 fn is_smaller(grip: Grip, other: Grip) -> Bool {
+  claim if result {
+    grip.exact_area().is_at_most(other.exact_area())
+  } else {
+    other.exact_area().is_at_most(grip.exact_area())
+  }
+
   order = grip.area().compare(other.area())
   order < 0 or (order == 0 and squared_sides(grip).0.compare(squared_sides(other).0) < 0)
 }

@@ -196,3 +196,91 @@ pub proof fn least_width_is_at_an_edge(
   prove squared_width_across(outline, direction) == product_at(across, across, direction)
   no_dip(floor, across, across, sector, direction)
 }
+
+proof fn quarter_turn_keeps_area(outline: [Point], direction: Arrow) {
+  claim area_along(outline, direction.left()) == area_along(outline, direction)
+  claim area_along(outline, direction.right()) == area_along(outline, direction)
+
+  opposites.extent_ignores_sign(outline, direction)
+  opposites.extent_ignores_sign(outline, direction.left())
+  prove direction.left().left() == direction.opposite() and direction.right().left() == direction
+  prove direction.left().opposite() == direction.right()
+}
+
+// The directions in which all four jaws touch the same corners as they do in this one.
+spec fn same_four_contacts(corners: [Point], direction: Arrow) -> Sector {
+  opaque
+  overlap(same_contacts(corners, direction), turned_right(same_contacts(corners, direction.left())))
+}
+
+spec fn is_flush(corners: [Point], direction: Arrow) -> Bool {
+  is_normal(corners, direction) or is_normal(corners, direction.left())
+}
+
+proof fn four_contacts_change_at_edges(corners: [Point], outline: [Point], direction: Arrow) {
+  require wraps(corners, outline), direction.is_direction()
+  claim same_four_contacts(corners, direction).owns(direction)
+  claim is_flush(corners, same_four_contacts(corners, direction).first)
+  claim is_flush(corners, same_four_contacts(corners, direction).last)
+
+  sideways = same_contacts(corners, direction.left())
+  opposites.contacts_change_at_edges(corners, outline, direction)
+  opposites.contacts_change_at_edges(corners, outline, direction.left())
+  opposites.turning_keeps_order(sideways, direction)
+  opposites.sectors_overlap(same_contacts(corners, direction), turned_right(sideways), direction)
+  prove turned_right(sideways).first.left() == sideways.first
+    and turned_right(sideways).last.left() == sideways.last
+}
+
+proof fn area_is_a_product(corners: [Point], outline: [Point], direction: Arrow, other: Arrow) {
+  require wraps(corners, outline),
+    direction.is_direction(),
+    same_four_contacts(corners, direction).covers(other)
+  claim area_along(outline, other)
+    == product_at(gap(corners, direction), gap(corners, direction.left()).right(), other)
+  claim dot(other, gap(corners, direction)) >= 0,
+    dot(other, gap(corners, direction.left()).right()) >= 0
+
+  (ahead, sideways) = (same_contacts(corners, direction), same_contacts(corners, direction.left()))
+  opposites.contacts_change_at_edges(corners, outline, direction)
+  opposites.contacts_change_at_edges(corners, outline, direction.left())
+  opposites.turning_keeps_order(sideways, direction)
+  opposites.sectors_overlap(ahead, turned_right(sideways), direction)
+  both = overlap(ahead, turned_right(sideways))
+  opposites.covers_what_is_between(ahead, both, other)
+  opposites.covers_what_is_between(turned_right(sideways), both, other)
+  opposites.turning_keeps_order(sideways, other)
+  opposites.extent_is_linear(corners, outline, direction, other)
+  opposites.extent_is_linear(corners, outline, direction.left(), other.left())
+  prove extent(outline, other.left()) == dot(other, gap(corners, direction.left()).right())
+}
+
+pub proof fn least_area_is_at_an_edge(
+  corners: [Point],
+  outline: [Point],
+  floor: Ratio,
+  direction: Arrow,
+) {
+  require wraps(corners, outline), floor.over >= 0, floor.under > 0, direction.is_direction()
+  require every at in 0..corners.size {
+    floor.is_at_most(area_along(outline, edge_at(corners, at)))
+  }
+
+  claim floor.is_at_most(area_along(outline, direction))
+
+  prove every at in 0..corners.size {
+    floor.is_at_most(area_along(outline, edge_at(corners, at).left()))
+      and floor.is_at_most(area_along(outline, edge_at(corners, at).right()))
+  } by {
+    quarter_turn_keeps_area(outline, edge_at(corners, at))
+  }
+
+  sector = same_four_contacts(corners, direction)
+  four_contacts_change_at_edges(corners, outline, direction)
+  quarter_turn_keeps_area(outline, sector.first)
+  quarter_turn_keeps_area(outline, sector.last)
+  area_is_a_product(corners, outline, direction, direction)
+  area_is_a_product(corners, outline, direction, sector.first)
+  area_is_a_product(corners, outline, direction, sector.last)
+  no_dip(floor, gap(corners, direction), gap(corners, direction.left()).right(), sector, direction)
+}

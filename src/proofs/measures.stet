@@ -49,3 +49,46 @@ proof fn lowest_grip_is_narrowest(corners: [Point], outline: [Point], grips: [Gr
     angles.least_width_is_at_an_edge(corners, outline, floor, direction)
   }
 }
+
+spec fn has_least_area(best: Grip, grips: [Grip]) -> Bool {
+  every grip in grips { best.exact_area().is_at_most(grip.exact_area()) }
+}
+
+proof fn lesser_of_two(best: Grip, next: Grip, grips: [Grip]) {
+  require has_least_area(best, grips)
+  claim if best.exact_area().is_at_most(next.exact_area()) { has_least_area(best, grips + [next]) }
+  claim if next.exact_area().is_at_most(best.exact_area()) { has_least_area(next, grips + [next]) }
+
+  (new, had) = (next.exact_area(), best.exact_area())
+  if new.is_at_most(had) {
+    prove new.is_at_most(new)
+    prove every grip in grips { new.is_at_most(grip.exact_area()) } by {
+      edge_has_a_length(best)
+      edge_has_a_length(next)
+      edge_has_a_length(grip)
+      plane.ratios_are_ordered(new, had, grip.exact_area())
+    }
+  }
+}
+
+proof fn least_grip_is_smallest(corners: [Point], outline: [Point], grips: [Grip], best: Grip) {
+  require hull.wraps(corners, outline), calipers.grips_each_edge(grips, corners, outline)
+  require grips.has(best), has_least_area(best, grips)
+  claim is_smallest(best, outline)
+
+  floor = best.exact_area()
+  calipers.jaws_make_the_rectangle(best, outline)
+  calipers.height_is_the_width(best, outline)
+  prove every at in 0..corners.size {
+    floor.is_at_most(area_along(outline, sectors.edge_at(corners, at)))
+  } by {
+    prove grips[at].is_on_edge(corners, at) and grips[at].heading() == sectors.edge_at(corners, at)
+    calipers.jaws_make_the_rectangle(grips[at], outline)
+  }
+
+  prove every direction: Arrow {
+    if direction.is_direction() { floor.is_at_most(area_along(outline, direction)) }
+  } by {
+    angles.least_area_is_at_an_edge(corners, outline, floor, direction)
+  }
+}
