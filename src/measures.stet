@@ -3,17 +3,26 @@ import ./calipers { Grip }
 import ./fraction { Fraction }
 import ./geometry { Point }
 import ./hull { Hull }
-import ./plane { Arrow, area_along, is_flat, squared_width_across }
+import ./plane { Arrow, Ratio, area_along, is_flat, squared_distance, squared_width_across }
 import ./proofs/angles
 import ./proofs/sectors
+import ./proofs/span
 
 part proofs/measures
 
 pub data Span { from: Point, to: Point }
 
-pub fn Span.squared_length(self) -> Fraction { Fraction.product_over(@squared(), 1, 1) }
+pub fn Span.squared_length(self) -> Fraction {
+  claim result.value() == Ratio { over: squared_distance(@from, @to), under: 1 }
 
-fn Span.squared(self) -> i128 { @from.toward(@to).dot(@from.toward(@to)) }
+  Fraction.product_over(@squared(), 1, 1)
+}
+
+fn Span.squared(self) -> i128 {
+  claim result == squared_distance(@from, @to)
+
+  @from.toward(@to).dot(@from.toward(@to))
+}
 
 pub data Measures {
   narrowest: Grip,  // Its height is the part's width.
@@ -34,6 +43,15 @@ pub spec fn is_narrowest(grip: Grip, outline: [Point]) -> Bool {
     }
 }
 
+// The span joins two of the outline's points, and no two are farther apart.
+pub spec fn is_longest(best: Span, outline: [Point]) -> Bool {
+  outline.has(best.from) and outline.has(best.to) and every a in outline {
+    every b in outline {
+      squared_distance(a, b) <= squared_distance(best.from, best.to)
+    }
+  }
+}
+
 // The grip's jaws are an enclosing rectangle, and none at any other angle has less area.
 pub spec fn is_smallest(grip: Grip, outline: [Point]) -> Bool {
   grip.is_closed_on(outline)
@@ -49,6 +67,7 @@ pub spec fn is_smallest(grip: Grip, outline: [Point]) -> Bool {
 pub fn measure(outline: [Point]) -> Measures? {
   claim (result is none) == is_flat(outline)
   claim if result is some(found) { is_narrowest(found.narrowest, outline) }
+  claim if result is some(found) { is_longest(found.longest, outline) }
   claim if result is some(found) { is_smallest(found.smallest, outline) }
 
   wrapped = try Hull.around(outline)
@@ -60,6 +79,7 @@ pub fn measure(outline: [Point]) -> Measures? {
   }
 
   proof lowest_grip_is_narrowest(wrapped.corners, outline, grips, found.narrowest)
+  proof widest_grip_is_longest(wrapped.corners, outline, grips, found.longest)
   proof least_grip_is_smallest(wrapped.corners, outline, grips, found.smallest)
   found
 }
@@ -87,10 +107,14 @@ fn narrowest(grips: [Grip]) -> Grip {
 
 // One end of the longest span starts an edge, and the other is the top of that edge's grip.
 fn longest(grips: [Grip]) -> Span {
+  claim is_across_a_grip(result, grips), spans_most(result, grips)
+
   var best = Span { from: grips[0].from, to: grips[0].top }
-  for grip in grips {
-    span = Span { from: grip.from, to: grip.top }
-    if span.squared() > best.squared() { best = span }
+  for at, grip in grips {
+    invariant is_across_a_grip(best, grips), spans_most(best, grips[..at])
+
+    across = Span { from: grip.from, to: grip.top }
+    if across.squared() > best.squared() { best = across }
   }
 
   best

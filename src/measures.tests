@@ -1,5 +1,5 @@
 import ./geometry { max_coordinate }
-import ./model { Ratio }
+import ./model
 import ./samples { Sketch, drawn, points }
 
 fn values(found: Measures) -> List<Fraction> {
@@ -7,7 +7,7 @@ fn values(found: Measures) -> List<Fraction> {
   [found.squared_width(), found.longest.squared_length(), found.smallest.area(), short, long]
 }
 
-fn equals(found: Fraction, expected: Ratio) -> Bool {
+fn equals(found: Fraction, expected: model.Ratio) -> Bool {
   found.compare(Fraction.product_over(expected.over, 1, expected.under)) == 0
 }
 

@@ -92,3 +92,27 @@ proof fn least_grip_is_smallest(corners: [Point], outline: [Point], grips: [Grip
     angles.least_area_is_at_an_edge(corners, outline, floor, direction)
   }
 }
+
+spec fn spans_most(best: Span, grips: [Grip]) -> Bool {
+  every grip in grips {
+    squared_distance(grip.from, grip.top) <= squared_distance(best.from, best.to)
+  }
+}
+
+spec fn is_across_a_grip(best: Span, grips: [Grip]) -> Bool {
+  any grip in grips { best.from == grip.from and best.to == grip.top }
+}
+
+proof fn widest_grip_is_longest(corners: [Point], outline: [Point], grips: [Grip], best: Span) {
+  require hull.wraps(corners, outline), calipers.grips_each_edge(grips, corners, outline)
+  require is_across_a_grip(best, grips), spans_most(best, grips)
+  claim is_longest(best, outline)
+
+  prove every a in outline {
+    every b in outline {
+      squared_distance(a, b) <= squared_distance(best.from, best.to)
+    }
+  } by {
+    if a != b { span.some_grip_spans_as_far(corners, outline, grips, a, b) }
+  }
+}
