@@ -46,5 +46,7 @@ pub fn Fraction.compare(self, other: Fraction) -> Int {
 }
 
 pub fn Fraction.squared(self) -> Fraction {
+  claim result.value() == @value().squared()
+
   Fraction { numerator: @numerator.mul(@numerator), denominator: @denominator.mul(@denominator) }
 }

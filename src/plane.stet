@@ -94,6 +94,8 @@ pub spec fn Ratio.equals(self, other: Ratio) -> Bool {
   @is_at_most(other) and other.is_at_most(self)
 }
 
+pub spec fn Ratio.squared(self) -> Ratio { Ratio { over: square(@over), under: square(@under) } }
+
 pub spec fn squared_width_across(points: [Point], direction: Arrow) -> Ratio {
   Ratio { over: square(extent(points, direction)), under: dot(direction, direction) }
 }

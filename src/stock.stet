@@ -1,5 +1,6 @@
 // Chooses the strip for a part.
 import ./fraction { Fraction }
+import ./plane { Ratio }
 
 pub data Strip {
   name: Text,
@@ -7,22 +8,77 @@ pub data Strip {
   listed_width: Text,  // The width as the job wrote it, for the report.
 }
 
+pub spec fn Strip.admits(self, squared_width: Ratio) -> Bool {
+  squared_width.is_at_most(@width.value().squared())
+}
+
+pub spec fn Strip.is_no_wider_than(self, other: Strip) -> Bool {
+  @width.value().is_at_most(other.width.value())
+}
+
+pub spec fn strip_at(strips: [Strip], position: Size?) -> Strip? {
+  if position is some(at) and at < strips.size { strips[at] } else { none }
+}
+
+// If any of the strips admits a part, one is chosen, and it's no wider.
+pub spec fn is_thrifty(chosen: Strip?, strips: [Strip], squared_width: Ratio) -> Bool {
+  every strip in strips {
+    if strip.admits(squared_width) { chosen is some(best) and best.is_no_wider_than(strip) }
+  }
+}
+
 // Takes the square of the part's width.
 fn Strip.holds(self, squared_width: Fraction) -> Bool {
+  claim result == @admits(squared_width.value())
+
   squared_width.compare(@width.squared()) <= 0
 }
 
 pub fn Strip.fits_exactly(self, squared_width: Fraction) -> Bool {
+  claim result == squared_width.value().equals(@width.value().squared())
+
   squared_width.compare(@width.squared()) == 0
 }
 
 // Returns the position of the narrowest strip that holds a part, or of the first, if several tie.
 pub fn choose(strips: [Strip], squared_width: Fraction) -> Size? {
+  claim if result is some(at) {
+    at < strips.size and strips[at].admits(squared_width.value())
+  }
+
+  claim is_thrifty(strip_at(strips, result), strips, squared_width.value())
+
   var chosen: Size? = none
   for at, strip in strips {
+    invariant if chosen is some(best) { best < at and strips[best].admits(squared_width.value()) }
+    invariant is_thrifty(strip_at(strips, chosen), strips[..at], squared_width.value())
+
+    proof narrower_of_two(strip_at(strips, chosen), strip, strips[..at], squared_width.value())
+    prove strips[..at + 1] == strips[..at] + [strip]
     if chosen is some(best) and strips[best].width.compare(strip.width) <= 0 { continue }
     if strip.holds(squared_width) { chosen = at }
   }
 
   chosen
+}
+
+proof fn narrower_of_two(chosen: Strip?, next: Strip, strips: [Strip], squared_width: Ratio) {
+  require is_thrifty(chosen, strips, squared_width)
+  claim if (chosen is some(best) and best.is_no_wider_than(next))
+      or not next.admits(squared_width) {
+    is_thrifty(chosen, strips + [next], squared_width)
+  } else {
+    is_thrifty(next, strips + [next], squared_width)
+  }
+
+  prove next.is_no_wider_than(next)
+
+  if chosen is some(best) and not best.is_no_wider_than(next) {
+    prove next.is_no_wider_than(best)
+    prove every strip in strips {
+      if best.is_no_wider_than(strip) { next.is_no_wider_than(strip) }
+    } by {
+      plane.ratios_are_ordered(next.width.value(), best.width.value(), strip.width.value())
+    }
+  }
 }
