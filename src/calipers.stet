@@ -12,7 +12,10 @@ import ./proofs/sectors
 // The calipers, closed on a part with one jaw flat against the hull's edge `from`-`to`. Think of
 // that edge as the floor. The other jaws touch the part at its `front` (which the edge points
 // toward), its `top` and its `back`.
-pub data Grip { from: Point, to: Point, front: Point, top: Point, back: Point } where from != to
+pub data Grip { from: Point, to: Point, front: Point, top: Point, back: Point }
+  where from != to,
+    from.toward(to).cross(from.toward(top)) >= 0,
+    from.toward(to).dot(back.toward(front)) >= 0
 
 pub spec fn Grip.heading(self) -> Arrow { arrow(@from, @to) }
 
@@ -104,6 +107,7 @@ fn Grip.squared_scale(self) -> i128 { @edge().dot(@edge()) }
 // Returns the grip on each edge of the hull. Each jaw goes on from where it last touched, so the
 // time is in proportion to the number of corners.
 pub fn roll(hull: Hull) -> List<Grip> {
+  claim never panics
   claim grips_each_edge(result, hull.corners, hull.outline)
 
   corners = hull.corners
@@ -121,6 +125,11 @@ pub fn roll(hull: Hull) -> List<Grip> {
     top = hull.farthest(upward, top)
     back = hull.farthest(upward.turned_left(), back)
     to = corners[hull.after(at)]
+    proof opposites.extent_between(hull.outline, plane.of(upward), from, corners[top])
+    proof opposites.extent_between(hull.outline, plane.of(forward), corners[back], corners[front])
+    prove from != to
+    prove from.toward(to).cross(from.toward(corners[top])) >= 0
+    prove from.toward(to).dot(corners[back].toward(corners[front])) >= 0
     grips.push(Grip { from, to, front: corners[front], top: corners[top], back: corners[back] })
   }
 

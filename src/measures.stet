@@ -65,6 +65,9 @@ pub spec fn is_smallest(grip: Grip, outline: [Point]) -> Bool {
 
 // Returns none if the outline's points all lie on one line.
 pub fn measure(outline: [Point]) -> Measures? {
+  // The only recursion is in the library's arithmetic, whose numbers here have under 400 bits.
+  claim never panics except ["deep recursion"]
+  claim terminates
   claim (result is none) == is_flat(outline)
   claim if result is some(found) { is_narrowest(found.narrowest, outline) }
   claim if result is some(found) { is_longest(found.longest, outline) }
