@@ -61,8 +61,6 @@ pub proof fn jaws_make_the_rectangle(grip: Grip, outline: [Point]) {
   claim grip.exact_area() == area_along(outline, grip.heading())
   claim grip.exact_area().over >= 0, grip.exact_area().under > 0
 
-  prove grip.heading().left().opposite() == grip.heading().right()
-
   opposites.extent_between(outline, grip.heading().left(), grip.from, grip.top)
   opposites.extent_between(outline, grip.heading(), grip.back, grip.front)
 }
@@ -71,8 +69,6 @@ pub proof fn height_is_the_width(grip: Grip, outline: [Point]) {
   require grip.is_closed_on(outline)
   claim grip.exact_squared_height() == squared_width_across(outline, grip.heading().left())
   claim grip.exact_squared_height().over >= 0, grip.exact_squared_height().under > 0
-
-  prove grip.heading().left().opposite() == grip.heading().right()
 
   opposites.extent_between(outline, grip.heading().left(), grip.from, grip.top)
 }

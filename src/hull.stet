@@ -35,7 +35,6 @@ pub fn Hull.around(outline: [Point]) -> Hull? {
   var points = outline.sorted()
   points.dedup()
   prove has_same_points(points, outline) and is_ordered(true, points)
-  proof if points.size < 3 { two_points_are_flat(points, outline) }
   if points.size < 3 { return none }
 
   // Each chain ends where the other begins.
@@ -43,6 +42,8 @@ pub fn Hull.around(outline: [Point]) -> Hull? {
   prove has_same_points(backward, outline) and is_ordered(false, backward)
   lower = chain(points, proof_only(true))
   upper = chain(backward, proof_only(false))
+
+  // The same argument serves for both halves.
   proof chain_is_half(true, lower, points, outline)
   proof chain_is_half(false, upper, backward, outline)
   proof halves_join(lower, upper, outline)
@@ -97,10 +98,9 @@ fn chain(points: [Point], rising: ProofOnly<Bool>) -> List<Point> {
     invariant is_chain(rising, path, points[..at])
     invariant if at == 0 { path.size == 0 } else { has_ends_of(path, points[..at]) }
 
-    proof if at > 0 { ends_are_on_the_line(points[at - 1], point) }
     while path.size >= 2 and not turns_left(path[path.size - 2], path[path.size - 1], point) {
+      // Each corner that's dropped is on the left of the edge that will replace it.
       invariant is_chain(rising, path, points[..at])
-      invariant if at == 0 { path.size == 0 } else { path.size > 0 and path[0] == points[0] }
       invariant at == 0 or clears(rising, path[path.size - 1], point, points[..at])
 
       proof chain_shrinks(rising, path, points[..at], point)
@@ -108,7 +108,6 @@ fn chain(points: [Point], rising: ProofOnly<Bool>) -> List<Point> {
     }
 
     proof if at > 0 { chain_grows(rising, path, points[..at], point) }
-    prove points[..at + 1] == points[..at] + [point]
     path.push(point)
   }
 

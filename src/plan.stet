@@ -57,7 +57,6 @@ fn place(outline: [Point], strips: [Strip]) -> Placement? {
   found = try measure(outline)
   chosen = stock.choose(strips, found.squared_width())
   placement = Placement { measures: found, strip: chosen.map(at => strips[at]) }
-  prove placement.strip == stock.strip_at(strips, chosen)
   proof narrowest_grip_decides(placement, outline, strips)
   placement
 }

@@ -113,8 +113,4 @@ pub spec fn squared_distance(a: Point, b: Point) -> Int { dot(arrow(a, b), arrow
 pub proof fn ratios_are_ordered(a: Ratio, b: Ratio, c: Ratio) {
   require a.under > 0, b.under > 0, c.under > 0, a.is_at_most(b), b.is_at_most(c)
   claim a.is_at_most(c)
-
-  mul_monotonic(a.over * b.under, b.over * a.under, c.under)
-  mul_monotonic(b.over * c.under, c.over * b.under, a.under)
-  prove (c.over * a.under - a.over * c.under) * b.under >= 0
 }

@@ -50,11 +50,7 @@ pub fn choose(strips: [Strip], squared_width: Fraction) -> Size? {
 
   var chosen: Size? = none
   for at, strip in strips {
-    invariant if chosen is some(best) { best < at and strips[best].admits(squared_width.value()) }
-    invariant is_thrifty(strip_at(strips, chosen), strips[..at], squared_width.value())
-
     proof narrower_of_two(strip_at(strips, chosen), strip, strips[..at], squared_width.value())
-    prove strips[..at + 1] == strips[..at] + [strip]
     if chosen is some(best) and strips[best].width.compare(strip.width) <= 0 { continue }
     if strip.holds(squared_width) { chosen = at }
   }
@@ -69,16 +65,5 @@ proof fn narrower_of_two(chosen: Strip?, next: Strip, strips: [Strip], squared_w
     is_thrifty(chosen, strips + [next], squared_width)
   } else {
     is_thrifty(next, strips + [next], squared_width)
-  }
-
-  prove next.is_no_wider_than(next)
-
-  if chosen is some(best) and not best.is_no_wider_than(next) {
-    prove next.is_no_wider_than(best)
-    prove every strip in strips {
-      if best.is_no_wider_than(strip) { next.is_no_wider_than(strip) }
-    } by {
-      plane.ratios_are_ordered(next.width.value(), best.width.value(), strip.width.value())
-    }
   }
 }

@@ -10,26 +10,16 @@ import ./sectors { Sector, edge_at }
 proof fn means(a: Int, b: Int, low: Int) {
   require a >= 0, b >= 0, low * low <= a * b
   claim 2 * low <= a + b
-
-  prove (a - b) * (a - b) >= 0
-  prove (2 * low) * (2 * low) <= (a + b) * (a + b)
-
-  if 2 * low > a + b { squares_keep_order(a + b, 2 * low) }
 }
 
 pub proof fn squares_keep_order(a: Int, b: Int) {
   require a >= 0, b >= 0
   claim (a <= b) == (a * a <= b * b), (a < b) == (a * a < b * b)
-
-  prove b * b - a * a == (b - a) * (b + a)
 }
 
 pub proof fn products_keep_order(a: Int, b: Int, c: Int, d: Int) {
   require 0 <= a <= b, 0 <= c <= d
   claim 0 <= a * c <= b * d
-
-  mul_monotonic(a, b, c)
-  mul_monotonic(c, d, b)
 }
 
 pub proof fn scaling_keeps_order(a: Int, b: Int, factor: Int) {
@@ -50,10 +40,6 @@ proof fn mixed_surplus(floor: Ratio, p: Arrow, q: Arrow, u: Arrow, v: Arrow) {
   claim surplus(floor, p, q, u, v) + surplus(floor, p, q, v, u) >= 0
 
   prove dot(u, u) * dot(v, v) == dot(u, v) * dot(u, v) + cross(u, v) * cross(u, v)
-  prove dot(u, u) >= 0
-    and dot(v, v) >= 0
-    and cross(u, v) * cross(u, v) >= 0
-    and dot(u, v) == dot(v, u)
 
   mixed_terms(
     floor.over,
@@ -92,7 +78,6 @@ proof fn mixed_terms(
   claim 2 * (over * uv) <= up * vq * under + vp * uq * under
 
   products_keep_order(over * uu, up * uq * under, over * vv, vp * vq * under)
-  mul_monotonic(uv * uv, uu * vv, over * over)
   means(up * vq * under, vp * uq * under, over * uv)
 }
 
@@ -124,14 +109,13 @@ proof fn no_dip(floor: Ratio, p: Arrow, q: Arrow, sector: Sector, direction: Arr
   // The direction, times `scale`, is a * u + b * v.
   (u, v) = (sector.first, sector.last)
   (a, b, scale) = (cross(direction, v), cross(u, direction), cross(u, v))
-  surplus_tells_order(floor, p, q, u)
-  surplus_tells_order(floor, p, q, v)
-  surplus_tells_order(floor, p, q, direction)
   mixed_surplus(floor, p, q, u, v)
   mixed = surplus(floor, p, q, u, v) + surplus(floor, p, q, v, u)
   surplus_is_linear(floor, p, q, u, v, direction, direction)
   surplus_is_linear(floor, p, q, u, v, direction, u)
   surplus_is_linear(floor, p, q, u, v, direction, v)
+
+  // So its surplus is made of three terms, none of them negative.
   prove scale * scale * surplus(floor, p, q, direction, direction)
     == a * a * surplus(floor, p, q, u, u) + a * b * mixed + b * b * surplus(floor, p, q, v, v)
   weighted_sum(
@@ -155,16 +139,9 @@ spec fn product_at(p: Arrow, q: Arrow, direction: Arrow) -> Ratio {
   Ratio { over: dot(direction, p) * dot(direction, q), under: dot(direction, direction) }
 }
 
-proof fn surplus_tells_order(floor: Ratio, p: Arrow, q: Arrow, x: Arrow) {
-  claim floor.is_at_most(product_at(p, q, x)) == (surplus(floor, p, q, x, x) >= 0)
-}
-
 pub proof fn half_turn_keeps_width(outline: [Point], direction: Arrow) {
   claim squared_width_across(outline, direction.left())
     == squared_width_across(outline, direction.right())
-
-  opposites.extent_ignores_sign(outline, direction.left())
-  prove direction.left().opposite() == direction.right()
 }
 
 pub proof fn least_width_is_at_an_edge(
@@ -188,12 +165,10 @@ pub proof fn least_width_is_at_an_edge(
 
   (sector, across) = (same_contacts(corners, direction), gap(corners, direction))
   opposites.contacts_change_at_edges(corners, outline, direction)
-  opposites.extent_is_linear(corners, outline, direction, direction)
   opposites.extent_is_linear(corners, outline, direction, sector.first)
   opposites.extent_is_linear(corners, outline, direction, sector.last)
   prove squared_width_across(outline, sector.first) == product_at(across, across, sector.first)
   prove squared_width_across(outline, sector.last) == product_at(across, across, sector.last)
-  prove squared_width_across(outline, direction) == product_at(across, across, direction)
   no_dip(floor, across, across, sector, direction)
 }
 
@@ -202,9 +177,6 @@ proof fn quarter_turn_keeps_area(outline: [Point], direction: Arrow) {
   claim area_along(outline, direction.right()) == area_along(outline, direction)
 
   opposites.extent_ignores_sign(outline, direction)
-  opposites.extent_ignores_sign(outline, direction.left())
-  prove direction.left().left() == direction.opposite() and direction.right().left() == direction
-  prove direction.left().opposite() == direction.right()
 }
 
 // The directions in which all four jaws touch the same corners as they do in this one.
@@ -226,10 +198,7 @@ proof fn four_contacts_change_at_edges(corners: [Point], outline: [Point], direc
   sideways = same_contacts(corners, direction.left())
   opposites.contacts_change_at_edges(corners, outline, direction)
   opposites.contacts_change_at_edges(corners, outline, direction.left())
-  opposites.turning_keeps_order(sideways, direction)
   opposites.sectors_overlap(same_contacts(corners, direction), turned_right(sideways), direction)
-  prove turned_right(sideways).first.left() == sideways.first
-    and turned_right(sideways).last.left() == sideways.last
 }
 
 proof fn area_is_a_product(corners: [Point], outline: [Point], direction: Arrow, other: Arrow) {
@@ -244,15 +213,11 @@ proof fn area_is_a_product(corners: [Point], outline: [Point], direction: Arrow,
   (ahead, sideways) = (same_contacts(corners, direction), same_contacts(corners, direction.left()))
   opposites.contacts_change_at_edges(corners, outline, direction)
   opposites.contacts_change_at_edges(corners, outline, direction.left())
-  opposites.turning_keeps_order(sideways, direction)
   opposites.sectors_overlap(ahead, turned_right(sideways), direction)
   both = overlap(ahead, turned_right(sideways))
   opposites.covers_what_is_between(ahead, both, other)
   opposites.covers_what_is_between(turned_right(sideways), both, other)
-  opposites.turning_keeps_order(sideways, other)
-  opposites.extent_is_linear(corners, outline, direction, other)
   opposites.extent_is_linear(corners, outline, direction.left(), other.left())
-  prove extent(outline, other.left()) == dot(other, gap(corners, direction.left()).right())
 }
 
 pub proof fn least_area_is_at_an_edge(

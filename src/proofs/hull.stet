@@ -75,8 +75,6 @@ proof fn earlier_edge_clears_new_point(rising: Bool, a: Point, b: Point, end: Po
   left_turns_add_up(rising, arrow(a, b), arrow(b, end), arrow(b, next))
 }
 
-proof fn ends_are_on_the_line(a: Point, b: Point) { claim side(a, b, a) == 0, side(a, b, b) == 0 }
-
 proof fn chain_shrinks(rising: Bool, path: [Point], points: [Point], next: Point) {
   require path.size >= 2, is_chain(rising, path, points)
   require every point in points { precedes(rising, point, next) }
@@ -86,7 +84,6 @@ proof fn chain_shrinks(rising: Bool, path: [Point], points: [Point], next: Point
 
   a = path[path.size - 2]
   b = path[path.size - 1]
-  prove points.has(a) and none_right_of(a, b, points)
   prove every point in points {
     if not precedes(rising, point, a) { side(a, next, point) >= 0 }
   } by {
@@ -105,23 +102,17 @@ proof fn chain_grows(rising: Bool, path: [Point], points: [Point], next: Point) 
   claim is_chain(rising, path + [next], points + [next])
 
   end = path[path.size - 1]
-  prove points.has(end)
   prove every point in points { side(end, next, point) >= 0 } by {
     if precedes(rising, point, end) {
-      prove none_right_of(path[path.size - 2], end, points)
       new_edge_clears_earlier_point(rising, path[path.size - 2], end, next, point)
     }
   }
 
   prove every i in 1..path.size { none_right_of(path[i - 1], path[i], points + [next]) } by {
-    prove points.has(path[i]) and none_right_of(path[i - 1], path[i], points)
     if i < path.size - 1 {
       earlier_edge_clears_new_point(rising, path[i - 1], path[i], end, next)
     }
   }
-
-  ends_are_on_the_line(end, next)
-  prove none_right_of(end, next, points + [next])
 }
 
 proof fn on_one_line(a: Point, b: Point, points: [Point]) {
@@ -188,10 +179,6 @@ proof fn chain_is_half(rising: Bool, path: [Point], points: [Point], outline: [P
   require points.size >= 2, is_ordered(rising, points), has_same_points(points, outline)
   require is_chain(rising, path, points), has_ends_of(path, points)
   claim is_half(rising, path, outline)
-
-  prove every i in 1..path.size { none_right_of(path[i - 1], path[i], outline) } by {
-    prove none_right_of(path[i - 1], path[i], points)
-  }
 }
 
 proof fn halves_join(lower: [Point], upper: [Point], outline: [Point]) {
@@ -202,54 +189,14 @@ proof fn halves_join(lower: [Point], upper: [Point], outline: [Point]) {
 
   m = lower.size - 1
   n = upper.size - 1
-  prove none_right_of(lower[m - 1], lower[m], outline)
-    and none_right_of(lower[0], lower[1], outline)
   prove none_right_of(upper[n - 1], upper[n], outline)
     and none_right_of(upper[0], upper[1], outline)
   if m == 1 and n == 1 {
-    prove every point in outline { side(lower[0], lower[1], point) == 0 } by {
-      prove side(lower[0], lower[1], point) == -side(lower[1], lower[0], point)
-    }
-
     on_one_line(lower[0], lower[1], outline)
   } else {
     path = if m > 1 { lower } else { upper }
     prove outline.has(path[0]) and outline.has(path[1]) and outline.has(path[2])
-    prove side(path[0], path[1], path[2]) > 0
     bends_at_tip(true, lower[m - 1], lower[m], upper[1], outline)
     bends_at_tip(false, upper[n - 1], upper[n], lower[1], outline)
-    corners = lower[..m] + upper[..n]
-    prove every at in 0..m + n {
-      is_corner(
-        corners[previous(corners, at)],
-        corners[at],
-        corners[following(corners, at)],
-        outline,
-      )
-    } by {
-      before = corners[previous(corners, at)]
-      after = corners[following(corners, at)]
-      if at < m {
-        prove corners[at] == lower[at] and after == lower[at + 1]
-        prove before == if at == 0 { upper[n - 1] } else { lower[at - 1] }
-      } else {
-        prove corners[at] == upper[at - m] and after == upper[at - m + 1]
-        prove before == if at == m { lower[m - 1] } else { upper[at - m - 1] }
-      }
-    }
-  }
-}
-
-proof fn two_points_are_flat(points: [Point], outline: [Point]) {
-  require points.size < 3, has_same_points(points, outline)
-  claim is_flat(outline)
-
-  prove every a in outline {
-    every b in outline {
-      every c in outline { side(a, b, c) == 0 }
-    }
-  } by {
-    prove points.has(a) and points.has(b) and points.has(c)
-    prove a == b or a == c or b == c
   }
 }

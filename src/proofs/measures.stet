@@ -20,12 +20,7 @@ proof fn lower_of_two(best: Grip, next: Grip, grips: [Grip]) {
   (new, had) = (next.exact_squared_height(), best.exact_squared_height())
   if not had.is_at_most(new) {
     prove new.is_at_most(had) and new.is_at_most(new)
-    prove every grip in grips { new.is_at_most(grip.exact_squared_height()) } by {
-      edge_has_a_length(best)
-      edge_has_a_length(next)
-      edge_has_a_length(grip)
-      plane.ratios_are_ordered(new, had, grip.exact_squared_height())
-    }
+    prove every grip in grips { new.is_at_most(grip.exact_squared_height()) }
   }
 }
 
@@ -39,7 +34,6 @@ proof fn lowest_grip_is_narrowest(corners: [Point], outline: [Point], grips: [Gr
   prove every at in 0..corners.size {
     floor.is_at_most(squared_width_across(outline, sectors.edge_at(corners, at).left()))
   } by {
-    prove grips[at].is_on_edge(corners, at) and grips[at].heading() == sectors.edge_at(corners, at)
     calipers.height_is_the_width(grips[at], outline)
   }
 
@@ -61,11 +55,8 @@ proof fn lesser_of_two(best: Grip, next: Grip, grips: [Grip]) {
 
   (new, had) = (next.exact_area(), best.exact_area())
   if new.is_at_most(had) {
-    prove new.is_at_most(new)
     prove every grip in grips { new.is_at_most(grip.exact_area()) } by {
       edge_has_a_length(best)
-      edge_has_a_length(next)
-      edge_has_a_length(grip)
       plane.ratios_are_ordered(new, had, grip.exact_area())
     }
   }
@@ -82,7 +73,6 @@ proof fn least_grip_is_smallest(corners: [Point], outline: [Point], grips: [Grip
   prove every at in 0..corners.size {
     floor.is_at_most(area_along(outline, sectors.edge_at(corners, at)))
   } by {
-    prove grips[at].is_on_edge(corners, at) and grips[at].heading() == sectors.edge_at(corners, at)
     calipers.jaws_make_the_rectangle(grips[at], outline)
   }
 

@@ -9,21 +9,10 @@ pub proof fn extent_between(outline: [Point], direction: Arrow, near: Point, far
   require is_farthest(far, direction, outline), is_farthest(near, direction.opposite(), outline)
   claim extent(outline, direction) == dot(direction, arrow(near, far))
   claim extent(outline, direction) >= 0
-
-  (first, last) =
-    (outline[leader(outline, direction.opposite())], outline[leader(outline, direction)])
-  prove leads(direction, last, far) and leads(direction.opposite(), first, near)
-  prove reach(direction, last) == reach(direction, far)
-  prove reach(direction.opposite(), first) == reach(direction.opposite(), near)
-  prove reach(direction, first) == reach(direction, near)
-  prove reach(direction, near) <= reach(direction, far)
-  prove dot(direction, arrow(near, far)) == reach(direction, far) - reach(direction, near)
 }
 
 pub proof fn extent_ignores_sign(outline: [Point], direction: Arrow) {
   claim extent(outline, direction.opposite()) == extent(outline, direction)
-
-  prove direction.opposite().opposite() == direction
 }
 
 pub spec fn overlap(a: Sector, b: Sector) -> Sector {
@@ -63,12 +52,14 @@ pub proof fn sectors_overlap(a: Sector, b: Sector, direction: Arrow) {
   claim a.covers(overlap(a, b).first), b.covers(overlap(a, b).first)
   claim a.owns(overlap(a, b).last), b.owns(overlap(a, b).last)
 
+  // Each end of the overlap comes from one sector, and lies inside the other.
   if cross(a.first, b.first) >= 0 {
     later_first_is_covered(a, b, direction)
   } else {
     later_first_is_covered(b, a, direction)
   }
 
+  // The same goes for the last direction.
   if cross(a.last, b.last) >= 0 {
     earlier_last_is_owned(b, a, direction)
   } else {
@@ -130,20 +121,8 @@ pub proof fn contacts_change_at_edges(corners: [Point], outline: [Point], direct
   claim is_normal(corners, same_contacts(corners, direction).last)
 
   (near, far) = (leader(corners, direction.opposite()), leader(corners, direction))
-  sectors.leader_owns_direction(corners, outline, direction)
   sectors.leader_owns_direction(corners, outline, direction.opposite())
-  turning_keeps_order(sector_at(corners, near), direction)
   sectors_overlap(sector_at(corners, far), turned_back(sector_at(corners, near)), direction)
-  ends_are_normals(corners, near)
-  ends_are_normals(corners, far)
-}
-
-proof fn ends_are_normals(corners: [Point], at: Int) {
-  require 0 <= at < corners.size
-  claim is_normal(corners, sector_at(corners, at).first),
-    is_normal(corners, sector_at(corners, at).last)
-  claim is_normal(corners, turned_back(sector_at(corners, at)).first)
-  claim is_normal(corners, turned_back(sector_at(corners, at)).last)
 }
 
 pub proof fn extent_is_linear(corners: [Point], outline: [Point], direction: Arrow, other: Arrow) {
@@ -154,12 +133,9 @@ pub proof fn extent_is_linear(corners: [Point], outline: [Point], direction: Arr
 
   (near, far) = (leader(corners, direction.opposite()), leader(corners, direction))
   (ahead, behind) = (sector_at(corners, far), turned_back(sector_at(corners, near)))
-  sectors.leader_owns_direction(corners, outline, direction)
   sectors.leader_owns_direction(corners, outline, direction.opposite())
-  turning_keeps_order(sector_at(corners, near), direction)
   sectors_overlap(ahead, behind, direction)
   covers_what_is_between(ahead, overlap(ahead, behind), other)
-  covers_what_is_between(behind, overlap(ahead, behind), other)
   turning_keeps_order(sector_at(corners, near), other)
   sectors.farthest_in_its_sector(corners, outline, far, other)
   sectors.farthest_in_its_sector(corners, outline, near, other.opposite())

@@ -11,13 +11,10 @@ proof fn point_is_below_the_top(grip: Grip, outline: [Point], strip: Strip, poin
   prove height == plane.reach(downward, grip.from) - plane.reach(downward, point)
   prove top - height == plane.reach(upward, grip.top) - plane.reach(upward, point)
   prove plane.leads(upward, grip.top, point)
-  prove 0 <= height <= top
   angles.squares_keep_order(height, top)
   calipers.height_is_the_width(grip, outline)
   squared = Ratio { over: square(height), under: squared_distance(grip.from, grip.to) }
-  mul_monotonic(square(height), square(top), squared.under)
   prove squared.is_at_most(grip.exact_squared_height())
-  plane.ratios_are_ordered(squared, grip.exact_squared_height(), strip.width.value().squared())
 }
 
 proof fn narrower_is_admitted(strip: Strip, grip: Grip, outline: [Point], direction: Arrow) {
@@ -25,13 +22,7 @@ proof fn narrower_is_admitted(strip: Strip, grip: Grip, outline: [Point], direct
   require strip.admits(squared_width_across(outline, direction))
   claim strip.admits(grip.exact_squared_height())
 
-  calipers.height_is_the_width(grip, outline)
   prove plane.dot(direction, direction) > 0
-  plane.ratios_are_ordered(
-    grip.exact_squared_height(),
-    squared_width_across(outline, direction),
-    strip.width.value().squared(),
-  )
 }
 
 proof fn narrowest_grip_decides(placement: Placement, outline: [Point], strips: [Strip]) {

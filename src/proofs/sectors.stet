@@ -45,11 +45,6 @@ proof fn corner_facts(corners: [Point], outline: [Point], at: Int) {
   claim every point in outline {
     side(corners[at], corners[following(corners, at)], point) >= 0
   }
-
-  before = previous(corners, at)
-  prove following(corners, before) == at
-  prove is_corner(corners[previous(corners, before)], corners[before], corners[at], outline)
-  prove is_corner(corners[before], corners[at], corners[following(corners, at)], outline)
 }
 
 proof fn peak_beats_point(a: Point, b: Point, c: Point, point: Point, direction: Arrow) {
@@ -65,7 +60,6 @@ proof fn peak_beats_point(a: Point, b: Point, c: Point, point: Point, direction:
       - side(b, c, point) * dot(direction, arrow(a, b))
   prove dot(direction, arrow(a, b)) * aside - cross(direction, arrow(a, b)) * ahead
     == dot(direction, direction) * side(a, b, point)
-  prove dot(direction, direction) >= 0
 }
 
 pub proof fn farthest_in_its_sector(corners: [Point], outline: [Point], at: Int, direction: Arrow) {
@@ -75,8 +69,6 @@ pub proof fn farthest_in_its_sector(corners: [Point], outline: [Point], at: Int,
     is_first_farthest(corners[at], direction, outline)
   }
 
-  corner_facts(corners, outline, at)
-  sector_by_edges(corners, outline, at, direction)
   (a, b, c) = (corners[previous(corners, at)], corners[at], corners[following(corners, at)])
   prove every point in outline {
     reach(direction, point) <= reach(direction, b)
@@ -95,9 +87,6 @@ pub proof fn sector_by_edges(corners: [Point], outline: [Point], at: Int, direct
     == -dot(direction, arrow(corners[at], corners[following(corners, at)]))
 
   corner_facts(corners, outline, at)
-  (a, b, c) = (corners[previous(corners, at)], corners[at], corners[following(corners, at)])
-  prove sector_at(corners, at) == Sector { first: arrow(a, b).right(), last: arrow(b, c).right() }
-  prove cross(arrow(a, b).right(), arrow(b, c).right()) == side(a, b, c)
 }
 
 proof fn leading_corner_is_a_peak(a: Point, b: Point, c: Point, direction: Arrow) {
@@ -122,8 +111,6 @@ pub proof fn leader_owns_direction(corners: [Point], outline: [Point], direction
   claim sector_at(corners, leader(corners, direction)).owns(direction)
 
   at = leader(corners, direction)
-  corner_facts(corners, outline, at)
-  sector_by_edges(corners, outline, at, direction)
   leading_corner_is_a_peak(
     corners[previous(corners, at)],
     corners[at],

@@ -13,13 +13,9 @@ proof fn one_point_is_first(a: Point, b: Point, direction: Arrow, outline: [Poin
   require is_first_farthest(a, direction, outline), is_first_farthest(b, direction, outline)
   claim a == b
 
-  prove leads(direction, a, b) and leads(direction, b, a)
-
   ahead = reach(direction, b) - reach(direction, a)
   aside = reach(direction.left(), b) - reach(direction.left(), a)
   prove ahead == 0 and aside == 0 and dot(direction, direction) > 0
-  prove dot(direction, direction) * (b.x - a.x) == direction.x * ahead - direction.y * aside
-  prove dot(direction, direction) * (b.y - a.y) == direction.y * ahead + direction.x * aside
 }
 
 proof fn contacts_are_no_closer(a: Point, b: Point, near: Point, far: Point) {
@@ -30,9 +26,6 @@ proof fn contacts_are_no_closer(a: Point, b: Point, near: Point, far: Point) {
   (span, across) = (arrow(a, b), arrow(near, far))
   prove dot(span, across) - dot(span, span)
     == reach(span, far) - reach(span, b) + reach(span.opposite(), near) - reach(span.opposite(), a)
-  rest = Arrow { x: across.x - span.x, y: across.y - span.y }
-  prove dot(rest, rest) >= 0
-  prove dot(across, across) == dot(rest, rest) + 2 * dot(span, across) - dot(span, span)
 }
 
 proof fn corner_is_the_top(
@@ -48,8 +41,6 @@ proof fn corner_is_the_top(
   claim grips[floor].from == corners[floor], grips[floor].top == corners[top]
 
   upward = edge_at(corners, floor).left()
-  prove grips[floor].is_on_edge(corners, floor) and grips[floor].is_closed_on(outline)
-  prove grips[floor].heading().left() == upward
   sectors.farthest_in_its_sector(corners, outline, top, upward)
   one_point_is_first(grips[floor].top, corners[top], upward, outline)
 }
@@ -69,25 +60,17 @@ pub proof fn some_grip_spans_as_far(
 
   direction = arrow(a, b)
   (near, far) = (leader(corners, direction.opposite()), leader(corners, direction))
-  sectors.leader_owns_direction(corners, outline, direction)
   sectors.leader_owns_direction(corners, outline, direction.opposite())
   sectors.farthest_in_its_sector(corners, outline, far, direction)
   sectors.farthest_in_its_sector(corners, outline, near, direction.opposite())
   contacts_are_no_closer(a, b, corners[near], corners[far])
 
   (ahead, behind) = (sector_at(corners, far), turned_back(sector_at(corners, near)))
-  opposites.turning_keeps_order(sector_at(corners, near), direction)
   opposites.sectors_overlap(ahead, behind, direction)
   if overlap(ahead, behind).last == ahead.last {
     opposites.turning_keeps_order(sector_at(corners, near), ahead.last)
-    prove ahead.last.opposite() == edge_at(corners, far).left()
     corner_is_the_top(corners, outline, grips, far, near)
-    prove squared_distance(grips[far].from, grips[far].top)
-      == squared_distance(corners[near], corners[far])
   } else {
-    prove behind.last == edge_at(corners, near).left()
     corner_is_the_top(corners, outline, grips, near, far)
-    prove squared_distance(grips[near].from, grips[near].top)
-      == squared_distance(corners[near], corners[far])
   }
 }

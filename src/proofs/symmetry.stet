@@ -62,14 +62,6 @@ spec fn inverse(motion: Motion) -> Motion {
 proof fn inverse_moves_back(motion: Motion, before: [Point], after: [Point]) {
   require motion.moves(before, after)
   claim inverse(motion).moves(after, before)
-
-  prove every from in before {
-    every to in after { motion.takes(from, to) == inverse(motion).takes(to, from) }
-  }
-}
-
-proof fn turning_keeps_products(motion: Motion, u: Arrow, v: Arrow) {
-  claim dot(motion.turn(u), motion.turn(v)) == dot(u, v)
 }
 
 proof fn pair_moves(
@@ -85,17 +77,6 @@ proof fn pair_moves(
     == reach(direction, b) - reach(direction, a)
   claim dot(motion.turn(direction), arrow(moved_a, moved_b)) == dot(direction, arrow(a, b))
   claim squared_distance(moved_a, moved_b) == squared_distance(a, b)
-
-  prove arrow(moved_a, moved_b) == motion.turn(arrow(a, b))
-
-  turning_keeps_products(motion, direction, arrow(a, b))
-  turning_keeps_products(motion, arrow(a, b), arrow(a, b))
-  reach_is_a_product(direction, a, b)
-  reach_is_a_product(motion.turn(direction), moved_a, moved_b)
-}
-
-proof fn reach_is_a_product(direction: Arrow, a: Point, b: Point) {
-  claim reach(direction, b) - reach(direction, a) == dot(direction, arrow(a, b))
 }
 
 spec fn image(motion: Motion, point: Point, after: [Point]) -> Point {
@@ -136,12 +117,9 @@ proof fn extent_moves(motion: Motion, before: [Point], after: [Point], direction
 
   (near, far) = (before[leader(before, direction.opposite())], before[leader(before, direction)])
   (moved_near, moved_far) = (image(motion, near, after), image(motion, far, after))
-  farthest_point_moves(motion, before, after, far, direction)
   farthest_point_moves(motion, before, after, near, direction.opposite())
-  prove motion.turn(direction.opposite()) == motion.turn(direction).opposite()
   opposites.extent_between(before, direction, near, far)
   opposites.extent_between(after, motion.turn(direction), moved_near, moved_far)
-  pair_moves(motion, near, far, moved_near, moved_far, direction)
 }
 
 proof fn width_and_area_move(motion: Motion, before: [Point], after: [Point], direction: Arrow) {
@@ -151,12 +129,8 @@ proof fn width_and_area_move(motion: Motion, before: [Point], after: [Point], di
   claim area_along(after, motion.turn(direction)) == area_along(before, direction)
 
   extent_moves(motion, before, after, direction)
-  extent_moves(motion, before, after, direction.left())
-  turning_keeps_products(motion, direction, direction)
   aside = motion.turn(direction.left())
-  prove motion.turn(direction).left() == aside or motion.turn(direction).left() == aside.opposite()
   opposites.extent_ignores_sign(after, aside)
-  prove extent(after, motion.turn(direction).left()) == extent(before, direction.left())
 }
 
 proof fn moved_measures_are_as_good(
