@@ -29,6 +29,19 @@ test "a part that fits no strip is still measured, and so are those after it" wi
   })
 }
 
+test "a part is laid by its narrowest width, even if its rectangle would stick out" with scenarios {
+  with_tool(() => {
+    expect run_command("", input: "strip s 4.3\npart p 0,0 5,0 5,1 1,5 0,5").stdout.lines() == [
+      "part p",
+      "  width      ~4.243 (squared: 18), from edge (5,1)-(1,5) to (0,0)",
+      "  span       ~7.071 (squared: 50), from (5,0) to (0,5)",
+      "  rectangle  5 by 5, area 25, on edge (0,0)-(5,0), other sides at (5,0) (1,5) (0,5)",
+      "  strip      s (4.3 wide)",
+      "  turn       45 degrees counterclockwise, to lay edge (5,1)-(1,5) along the strip",
+    ]
+  })
+}
+
 fn refusal(message: Str) -> CommandResult {
   CommandResult { exit_code: 2, stderr: "calipers: {message}\n" }
 }

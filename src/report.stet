@@ -44,7 +44,8 @@ fn rectangle(grip: Grip) -> Text {
 fn strip(placement: Placement) -> Text {
   chosen = placement.strip else return "no listed strip is wide enough"
   is_tight = chosen.fits_exactly(placement.measures.squared_width())
-  "{chosen.name} ({chosen.listed_width} wide){if is_tight { ", with nothing to spare" } else { "" }}"
+  label = "{chosen.name} ({chosen.listed_width} wide)"
+  if is_tight { "{label}, with nothing to spare" } else { label }
 }
 
 fn turn(grip: Grip) -> Text {
