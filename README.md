@@ -25,7 +25,8 @@ With no file, or with `-`, it reads standard input:
 | `part NAME X,Y X,Y X,Y ...` | An outline's corners, in any order and not all on one line. They're whole numbers from -10^18 to 10^18. |
 
 Lines come in any order, and all use one unit. A word that begins with `#` starts a comment. A name
-is one word, and no two strips, or two parts, may share one.
+is one word, and no two strips, or two parts, may share one. A part's name can't look like a corner,
+which is any word with a comma and otherwise only digits, signs, points and parentheses.
 
 ## The report
 

@@ -14,6 +14,7 @@ pub type Problem =
   | unknown_keyword(Text)
   | incomplete_strip
   | incomplete_part
+  | missing_name(Text)
   | unprintable_name
   | repeated_name(Text)
   | bad_width(Text)
@@ -32,6 +33,7 @@ fn describe(problem: Problem) -> Text {
     :unknown_keyword(word) => "expected 'strip' or 'part', but found '{word}'"
     :incomplete_strip => "expected 'strip NAME WIDTH'"
     :incomplete_part => "expected 'part NAME X,Y X,Y X,Y ...', with at least three corners"
+    :missing_name(word) => "expected the part's name, but found '{word}', which looks like a corner"
     :unprintable_name => "the name has a control character"
     :repeated_name(name) => "'{name}' is already listed"
     :bad_width(word) => "expected a width above 0, such as 25 or 12.7, but found '{word}'"
@@ -67,6 +69,7 @@ fn Reader.add_entry(edit self, line: [u8]) {
     }
     ["strip", ..] => fail Problem.incomplete_strip
     ["part", name, _, _, _, ..] => {
+      if looks_like_corner(name) { fail Problem.missing_name(name) }
       register(edit @part_names, name)
       outline = words[2..comment_start].map(word => parse_corner(word))
       @job.parts.push(Part { name, outline, line_number: @line_number })
@@ -74,6 +77,12 @@ fn Reader.add_entry(edit self, line: [u8]) {
     ["part", ..] => fail Problem.incomplete_part
     [keyword, ..] => fail Problem.unknown_keyword(keyword)
   }
+}
+
+// If such a word could be a name, a part that had none would lose its first corner. That corner may
+// have a mistake of its own, so this takes in more than `parse_point` does.
+fn looks_like_corner(word: Str) -> Bool {
+  word.has(',') and word.bytes.all(byte => byte is '0'..='9' | ',' | '.' | '+' | '-' | '(' | ')')
 }
 
 // The report tells strips and parts apart only by their names.

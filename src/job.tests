@@ -1,4 +1,4 @@
-import ./samples { points }
+import ./samples { points, written }
 
 fn parse(text: [u8]) -> Job {
   var reader = Reader.new()
@@ -16,8 +16,7 @@ test "strips and parts come in any order, among comments and blank lines" {
 
 test "any outline reads back" (first: [Point; 3], more: List<Point>) {
   outline = first + more
-  corners = outline.map(point => "{point.x},{point.y}").join(" ")
-  expect parse("part a {corners}").parts == [Part { name: "a", outline, line_number: 1 }]
+  expect parse("part a {written(outline)}").parts == [Part { name: "a", outline, line_number: 1 }]
 }
 
 fn expect_refused(line: [u8], problem: Problem) {
@@ -35,6 +34,21 @@ test "a line of the wrong form is refused" {
   expect_refused("Strip t 1", :unknown_keyword("Strip"))
   expect_refused(each("strip", "strip t", "strip t 1 2", "strip t #1"), :incomplete_strip)
   expect_refused(each("part", "part q 0,0 1,0", "part 0,0 1,0 0,1"), :incomplete_part)
+}
+
+test "a part's first corner isn't taken for its name, even if that corner has a mistake" {
+  word = each("0,0", "+1,-2", "0.5,0", "1000000000000000001,0", "(0,0)", "0,", "1,2,3")
+  expect_refused("part {word} 40,0 40,30 0,30", :missing_name(word))
+}
+
+test "no outline is read without a name" (first: [Point; 4], more: List<Point>) {
+  problem = Problem.missing_name("{first[0].x},{first[0].y}")
+  expect_refused("part {written(first + more)}", problem)
+}
+
+test "a name may be a number, or have a comma" {
+  name = each("7", "-1.5", "10-20", "(2)", "left,top", "M3,5", "ø4,5")
+  expect parse("part {name} 0,0 1,0 0,1").parts.map(part => part.name) == [name]
 }
 
 test "a name is printable, and listed once" {

@@ -52,6 +52,8 @@ test "after a mistake, no part gets an answer" with scenarios {
       == refusal("line 6: 'rod' has no area, since its corners all lie on one line")
     expect run_command("", input: "{shop}strip thin 4")
       == refusal("line 6: 'thin' is already listed")
+    expect run_command("", input: "{shop}part 0,0 40,0 40,30 0,30")
+      == refusal("line 6: expected the part's name, but found '0,0', which looks like a corner")
     expect run_command("missing") == refusal("\"missing\": no such file or folder")
   })
 }

@@ -8,3 +8,6 @@ pub type Sketch = List<(Small, Small)>
 pub fn points(pairs: [(Int, Int)]) -> List<Point> { pairs.map(((x, y)) => Point { x, y }) }
 
 pub fn drawn(sketch: Sketch) -> List<Point> { sketch.map(((x, y)) => Point { x, y }) }
+
+// The corners as a job lists them.
+pub fn written(outline: [Point]) -> Text { outline.map(point => "{point.x},{point.y}").join(" ") }
