@@ -43,6 +43,28 @@ fn stop(exit: Exit, message: Str) -> u8 {
 }
 
 fn main() -> u8 {
+  // Rule 6 of NOTES.md: nothing is reported until the whole job has been read and placed.
+  claim never uses Stdout except [print_report, cli.read, cli.report]  // Those two print the help.
+  claim before print_report(listed, placements) {
+    read_job returned listed and plan.place_all(listed) returned placements
+  }
+
+  // A job that has no mistake is reported.
+  claim cli.read called
+  claim after cli.read<Options> returned options { read_job(options.file) called }
+  claim after read_job returned listed { plan.place_all(listed) called }
+  claim after plan.place_all returned _ { print_report called }
+
+  // README.md's exit codes.
+  claim if read_job failed _ or plan.place_all failed _ {
+    result == 2 and print_report never called
+  }
+
+  claim if print_report failed _ { result == 3 }
+  claim every print_report(_, placements) returned _ {
+    result == if placements.all(placement => placement.strip is not none) { 0 } else { 1 }
+  }
+
   options = cli.read<Options>("calipers") catch e { return cli.report(e) }
   listed = read_job(options.file) catch e { return stop(:bad_input, "{e}") }
   placements = plan.place_all(listed) catch e { return stop(:bad_input, "{e}") }

@@ -29,6 +29,26 @@ test "a part that fits no strip is still measured, and so are those after it" wi
   })
 }
 
+test "the exit code is 1 however many parts fit no strip" with scenarios {
+  with_tool(() => {
+    for count in [2, 3, 256] {
+      parts = List.filled_by(count, at => "part big{at} 0,0 4,0 0,3\n").join("")
+      ran = run_command("", input: "strip s 2\n{parts}part small 0,0 1,0 0,1")
+      expect ran.exit_code == 1 and ran.stderr == "calipers: no strip holds {count} parts\n"
+      expect ran.stdout.count("no listed strip is wide enough") == count
+    }
+
+    expect run_command("", input: "part alone 0,0 1,0 0,1").exit_code == 1
+  })
+}
+
+test "a wrong command line exits with 2, and reports no part" with scenarios {
+  with_tool(() => {
+    ran = run_command(each("shop shop", "--metric shop"), input: shop)
+    expect ran.exit_code == 2 and ran.stdout == "" and ran.stderr != ""
+  })
+}
+
 test "a part is laid by its narrowest width, even if its rectangle would stick out" with scenarios {
   with_tool(() => {
     expect run_command("", input: "strip s 4.3\npart p 0,0 5,0 5,1 1,5 0,5").stdout.lines() == [
