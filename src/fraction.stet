@@ -21,8 +21,27 @@ pub fn Fraction.product_over(a: i128, b: i128, divisor: i128) -> Fraction {
   Fraction { numerator: natural(a).mul(natural(b)), denominator: natural(divisor) }
 }
 
+spec fn is_digits(text: [u8]) -> Bool {
+  text.size > 0 and every byte in text { '0' <= byte <= '9' }
+}
+
+spec fn is_decimal(text: [u8]) -> Bool {
+  (whole, after_point) = text.cut('.')
+  is_digits(whole) and if after_point is some(places) { is_digits(places) } else { true }
+}
+
+// As 12.70 is 1270/100.
+spec fn decimal_value(text: [u8]) -> Ratio {
+  (whole, after_point) = text.cut('.')
+  places = after_point else []
+  Ratio { over: value_of_digits(whole + places, 10), under: big.power(10, places.size) }
+}
+
 // Reads a number such as 12 or 12.70. A point needs digits on both sides.
 pub fn Fraction.parse_decimal(text: Str) -> Fraction? {
+  claim (result is not none) == is_decimal(text)
+  claim if result is some(number) { number.value() == decimal_value(text) }
+
   (whole, after_point) = text.cut('.')
   if whole.is_empty() or after_point == "" { return none }
   places = after_point else ""

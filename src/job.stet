@@ -100,7 +100,17 @@ fn parse_width(word: Str) -> Fraction {
 
 fn parse_corner(word: Str) -> Point { parse_point(word) else fail Problem.bad_corner(word) }
 
+spec fn is_coordinate(text: [u8]) -> Bool {
+  parsed_int(text) is some(number) and number.abs() <= 1_000_000_000_000_000_000
+}
+
 fn parse_point(word: Str) -> Point? {
+  claim (result is not none)
+    == (word.cut(',') is (x, some(y)) and is_coordinate(x) and is_coordinate(y))
+  claim if result is some(point) {
+    word.cut(',') is (x, some(y)) and parsed_int(x) == point.x and parsed_int(y) == point.y
+  }
+
   (x, y) = word.cut(',')
   Point { x: try parse_coordinate(x), y: try parse_coordinate(try y) }
 }

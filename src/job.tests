@@ -62,7 +62,17 @@ test "a width is a decimal above 0" {
   expect_refused("strip t {word}", :bad_width(word))
 }
 
+test "a corner may be 10^18 from the origin" {
+  far = 1_000_000_000_000_000_000
+  outline = points([(-far, -far), (far, -far), (far, far)])
+  expect parse("part a {written(outline)}").parts[0].outline == outline
+}
+
 test "a corner is two whole numbers in range" {
   word = each("1", "1,", ",1", "1,2,3", "1.5,2", "1000000000000000001,0", "0,-1000000000000000001")
-  expect_refused("part q 0,0 1,0 {word}", :bad_corner(word))
+  for at in 0..=4 {
+    var corners: List<Text> = ["0,0", "1,0", "1,1", "0,1"]
+    corners.insert(at, word)
+    expect_refused("part q {corners.join(" ")}", :bad_corner(word))
+  }
 }

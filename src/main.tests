@@ -74,7 +74,49 @@ test "after a mistake, no part gets an answer" with scenarios {
       == refusal("line 6: 'thin' is already listed")
     expect run_command("", input: "{shop}part 0,0 40,0 40,30 0,30")
       == refusal("line 6: expected the part's name, but found '0,0', which looks like a corner")
+    expect run_command("", input: "{shop}part hook 0,0 1,0 0,1")
+      == refusal("line 6: 'hook' is already listed")
     expect run_command("missing") == refusal("\"missing\": no such file or folder")
+  })
+}
+
+// A line for each kind of mistake, and what's said about it.
+const mistakes: List<(Text, Text)> = [
+  ("prat q 0,0 1,0 0,1", "expected 'strip' or 'part', but found 'prat'"),
+  ("strip 25", "expected 'strip NAME WIDTH'"),
+  ("strip t 2,5", "expected a width above 0, such as 25 or 12.7, but found '2,5'"),
+  ("strip t\u{7} 1", "the name has a control character"),
+  ("part q 0,0 1,0", "expected 'part NAME X,Y X,Y X,Y ...', with at least three corners"),
+  ("part 0,0 4,0 4,3 0,3", "expected the part's name, but found '0,0', which looks like a corner"),
+  ("part q 0,0 4,0 0,3 4", "expected X,Y in whole numbers from -10^18 to 10^18, but found '4'"),
+  ("part q 0,0 2,1 4,2", "'q' has no area, since its corners all lie on one line"),
+]
+
+test "a mistake is reported with its own line, wherever it is" with scenarios {
+  others = [
+    "# A job.",
+    "",
+    "strip s 3",
+    "part a 0,0 1,0 0,1",
+    " \t",
+    "part b 0,0 9,0 0,9 # Too wide.",
+  ]
+  ending = each("\n", "\r\n")
+  with_tool(
+    () => for (line, message) in mistakes {
+      for at in 0..=others.size {
+        var lines = others.map(other => "{other}")
+        lines.insert(at, line)
+        expect run_command("", input: lines.join(ending)) == refusal("line {at + 1}: {message}")
+      }
+    }
+  )
+}
+
+test "a file that isn't UTF-8 is refused at that line" with scenarios {
+  with_tool(() => {
+    scenarios.write_file("latin", concat([shop, "part caf", [0xe9], " 0,0 1,0 0,1\n"]))
+    expect run_command("latin") == refusal("line 6: the text isn't UTF-8")
   })
 }
 

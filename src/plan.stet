@@ -64,6 +64,12 @@ fn place(outline: [Point], strips: [Strip]) -> Placement? {
 // Returns a placement for each of the job's parts, in order.
 pub fn place_all(job: Job) -> List<Placement> {
   claim fails == job.parts.any(part => is_flat(part.outline))
+  claim if fails Mistake(mistake) {
+    any part in job.parts {
+      is_flat(part.outline) and mistake.line_number == part.line_number
+    }
+  }
+
   claim if succeeds { result.size == job.parts.size }
   claim if succeeds {
     every at, part in job.parts { result[at].follows_the_rules(part.outline, job.strips) }
