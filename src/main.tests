@@ -1,6 +1,10 @@
 // These tests run the real main on a simulated machine.
+import random
 import tasks
 import server/scenarios { CommandResult, run_command, start_command }
+import ./audit
+import ./geometry { Point, max_coordinate }
+import ./samples { Sketch, drawn, points, written }
 
 const shop: Str = embed "../examples/shop.job"
 const shop_report: Str = embed "../examples/shop.report"
@@ -60,6 +64,73 @@ test "a part is laid by its narrowest width, even if its rectangle would stick o
       "  turn       45 degrees counterclockwise, to lay edge (5,1)-(1,5) along the strip",
     ]
   })
+}
+
+// Runs the outlines as one job, with strips that barely hold or barely miss each of them, and
+// checks every figure, corner, strip and turn that's printed.
+fn audit_job(outlines: [List<Point>], edit rng: random.Rng) {
+  parts = outlines.filter(outline => audit.has_area(outline))
+  var stock: audit.Stock = [], lines = List<Text>()
+  for outline in parts {
+    for width in audit.close_widths(outline, rng.below(25)) {
+      for _ in 0..rng.below(3) { stock.push(("s{stock.size}", width)) }
+    }
+  }
+
+  rng.shuffle(edit stock)
+  for (name, width) in stock { lines.push("strip {name} {width}") }
+  for at, outline in reverse parts { lines.push("part p{at} {written(outline)}") }
+  ran = run_command("", input: lines.join("\n"))
+  expect ran.exit_code == if ran.stdout.contains("no listed strip") { 1 } else { 0 }
+
+  reports = ran.stdout.split_text("\n\n").filter(report => not report.is_empty()).reversed()
+  expect reports.size == parts.size
+  for at, outline in parts { audit.check(reports[at], "p{at}", outline, stock) }
+}
+
+type Sketches = List<Sketch> where it.size <= 3 and it.all(sketch => sketch.size <= 10)
+
+test "the report is true of small parts, where ties are common" (sketches: Sketches, seed: u64)
+    with scenarios {
+  var rng = random.new(seed)
+  with_tool(() => audit_job(sketches.map(sketch => drawn(sketch)), edit rng))
+}
+
+// Returns from three to six corners, in a box of about this size anywhere on the grid.
+fn scattered(size: Int, edit rng: random.Rng) -> List<Point> {
+  room = 2 * max_coordinate - size + 1
+  (left, bottom) = (rng.below(room) - max_coordinate, rng.below(room) - max_coordinate)
+  List.filled_by(3 + rng.below(4), _ => Point {
+    x: left + rng.below(size + 1),
+    y: bottom + rng.below(size + 1),
+  })
+}
+
+test "the report is true of parts of every size" with scenarios {
+  var rng = random.new(1)
+  with_tool(
+    () => for halvings in 0..60 {
+      audit_job(
+        List.filled_by(2, _ => scattered((2 * max_coordinate) >> halvings, edit rng)),
+        edit rng,
+      )
+    }
+  )
+}
+
+test "the report is true of slivers, and of parts that fill the grid" with scenarios {
+  far = max_coordinate
+  outlines: List<List<(Int, Int)>> = [
+    [(-far, -far), (far, -far), (far, far), (-far, far)],
+    [(-far, 0), (0, -far), (far, 0), (0, far)],
+    [(-far, -far), (far, far - 1), (far - 1, far - 2)],  // Its turn is a hair under 45 degrees.
+    [(-far, 0), (far, 1), (0, 1)],                       // This one's is a hair over 0.
+    [(0, far), (1, -far), (1, 0)],                       // And this one's is a hair under 90.
+    [(0, 0), (far, 0), (far / 3, far - 7)],              // Three rectangles tie.
+  ]
+
+  var rng = random.new(1)
+  with_tool(() => audit_job(outlines.map(pairs => points(pairs)), edit rng))
 }
 
 fn refusal(message: Str) -> CommandResult {

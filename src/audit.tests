@@ -1,0 +1,228 @@
+// Checks a printed report against the part as it was drawn, as a wary reader would. It works from
+// the text alone, tries every pair of corners, and shares no arithmetic with the program.
+import big { Integer }
+import ./geometry { Point }
+
+data Exact { over: Integer, under: Integer }
+
+fn product_over(a: i128, b: i128, under: i128) -> Exact {
+  Exact { over: Integer.from_i128(a).mul(Integer.from_i128(b)), under: Integer.from_i128(under) }
+}
+
+fn Exact.compare(self, other: Exact) -> Int {
+  @over.mul(other.under).compare(other.over.mul(@under))
+}
+
+fn Exact.squared(self) -> Exact { Exact { over: @over.pow(2), under: @under.pow(2) } }
+
+fn whole(digits: Str) -> Integer { Integer.parse_decimal(digits) else panic("expected digits") }
+
+fn read_decimal(word: Str) -> Exact {
+  (before, after) = word.cut('.')
+  places = after else ""
+  Exact { over: whole("{before}{places}"), under: whole("1{"0".repeat(places.size)}") }
+}
+
+fn expect_fraction(word: Str, value: Exact) {
+  (over, under) = word.cut('/')
+  printed = Exact { over: whole(over), under: whole(under else "1") }
+  expect printed.compare(value) == 0
+  expect "{printed.over.magnitude.gcd(printed.under.magnitude)}" == "1" and under != "1"
+}
+
+// The word is the root itself, or else it's marked, and within half a thousandth.
+fn expect_root(word: Str, square: Exact) {
+  printed = read_decimal(word.trim_prefix("~"))
+  expect word.starts_with("~") == (printed.squared().compare(square) != 0)
+  if not word.starts_with("~") { return }
+
+  expect "{printed.under}" == "1000"
+  (halves, under) = (printed.over.mul_int(2), whole("2000"))
+  expect Exact { over: halves.add_int(1), under }.squared().compare(square) > 0
+  expect halves.is_zero() or Exact { over: halves.sub_int(1), under }.squared().compare(square) <= 0
+}
+
+// The line through two corners. What it measures is multiplied by the distance between them.
+data Ruler { from: Point, to: Point }
+
+fn Ruler.along(self, point: Point) -> i128 {
+  i128(@to.x - @from.x) * (point.x - @from.x) + i128(@to.y - @from.y) * (point.y - @from.y)
+}
+
+fn Ruler.above(self, point: Point) -> i128 {
+  i128(@to.x - @from.x) * (point.y - @from.y) - i128(@to.y - @from.y) * (point.x - @from.x)
+}
+
+// The rectangle that encloses an outline, with a side parallel to a ruler. Its sides are squared.
+data Frame { height: Exact, length: Exact, area: Exact }
+
+fn spread(values: [i128]) -> i128 { (values.max() else 0) - (values.min() else 0) }
+
+fn Ruler.frame(self, outline: [Point]) -> Frame {
+  height = spread(outline.map(point => @above(point)))
+  length = spread(outline.map(point => @along(point)))
+  scale = @along(@to)
+  Frame {
+    height: product_over(height, height, scale),
+    length: product_over(length, length, scale),
+    area: product_over(height, length, scale),
+  }
+}
+
+fn Frame.sides(self) -> (Exact, Exact) {
+  if @height.compare(@length) <= 0 { (@height, @length) } else { (@length, @height) }
+}
+
+fn rulers(outline: [Point]) -> List<Ruler> {
+  outline.flat_map(from => outline.filter(to => from < to).map(to => Ruler { from, to }))
+}
+
+pub fn has_area(outline: [Point]) -> Bool {
+  rulers(outline).any(ruler => outline.any(point => ruler.above(point) != 0))
+}
+
+fn read_corner(word: Str, outline: [Point]) -> Point {
+  outline.first_where(point => word == "({point.x},{point.y})")
+    else panic("{word} isn't one of the part's corners")
+}
+
+// The part must rest on the edge, with no corner below it.
+fn read_edge(word: Str, outline: [Point]) -> Ruler {
+  (from, some(to)) = word.cut_text(")-") else panic("expected an edge")
+  edge = Ruler { from: read_corner("{from})", outline), to: read_corner(to, outline) }
+  expect edge.from != edge.to and outline.all(point => edge.above(point) >= 0)
+  edge
+}
+
+// Returns the words that stand where the form has a $.
+fn read_blanks(line: Str, form: Str) -> List<Text> {
+  (words, slots) = (line.words().list(), form.words().list())
+  expect words.size == slots.size
+  var blanks = List<Text>()
+  for at, slot in slots {
+    (before, some(after)) = slot.cut('$') else {
+      expect words[at] == slot
+      continue
+    }
+
+    blanks.push(words[at].strip_prefix(before)?.strip_suffix(after) else panic("expected {slot}"))
+  }
+
+  blanks
+}
+
+// Returns the square of the width.
+fn check_width(line: Str, outline: [Point]) -> Exact {
+  blanks = read_blanks(line, "width $ (squared: $), from edge $ to $")
+  (edge, top) = (read_edge(blanks[2], outline), read_corner(blanks[3], outline))
+  width = edge.frame(outline).height
+  expect outline.all(point => edge.above(point) <= edge.above(top))
+  expect rulers(outline).all(ruler => width.compare(ruler.frame(outline).height) <= 0)
+  expect_root(blanks[0], width)
+  expect_fraction(blanks[1], width)
+  width
+}
+
+fn check_span(line: Str, outline: [Point]) {
+  blanks = read_blanks(line, "span $ (squared: $), from $ to $")
+  span = Ruler { from: read_corner(blanks[2], outline), to: read_corner(blanks[3], outline) }
+  expect rulers(outline).all(ruler => ruler.along(ruler.to) <= span.along(span.to))
+  expect_root(blanks[0], product_over(span.along(span.to), 1, 1))
+  expect_fraction(blanks[1], product_over(span.along(span.to), 1, 1))
+}
+
+fn check_rectangle(line: Str, outline: [Point]) {
+  is_rounded = line.contains("area ~")
+  area = if is_rounded { "$ (exactly $)" } else { "$" }
+  blanks = read_blanks(line, "rectangle $ by $, area {area}, on edge $, other sides at $ $ $")
+  edge = read_edge(blanks[blanks.size - 4], outline)
+  [front, top, back] =
+    blanks.last_items(3).map(word => read_corner(word, outline)) else panic("there are three")
+  for point in outline {
+    expect edge.along(back) <= edge.along(point) <= edge.along(front)
+    expect edge.above(point) <= edge.above(top)
+  }
+
+  frame = edge.frame(outline)
+  for other in rulers(outline).map(ruler => ruler.frame(outline)) {
+    order = frame.area.compare(other.area)
+    expect order < 0 or (order == 0 and frame.sides().0.compare(other.sides().0) <= 0)
+  }
+
+  expect_root(blanks[0], frame.sides().0)
+  expect_root(blanks[1], frame.sides().1)
+  expect_root(blanks[2], frame.area.squared())
+  if is_rounded { expect_fraction(blanks[3], frame.area) }
+}
+
+// A strip's name, and its width as the job lists it.
+pub type Stock = List<(Text, Text)>
+
+fn check_strip(line: Str, width: Exact, stock: Stock) {
+  var expected = "no listed strip is wide enough", best: Exact? = none
+  for (name, listed) in stock {
+    room = read_decimal(listed).squared()
+    if room.compare(width) < 0 or (best is some(had) and had.compare(room) <= 0) { continue }
+    best = room
+    expected = "{name} ({listed} wide)"
+    if room.compare(width) == 0 { expected += ", with nothing to spare" }
+  }
+
+  expect line == "  strip      {expected}"
+}
+
+// Returns degrees counterclockwise.
+fn read_turn(text: Str) -> F64 {
+  if text == "  turn       none" { return 0.0 }
+  blanks = read_blanks(text, "turn $ degrees $")
+  degrees = blanks[0].trim_prefix("~").to_float() else panic("expected a number")
+  expect 0.0 <= degrees <= 90.0 and blanks[1] is "clockwise" | "counterclockwise"
+  if blanks[1] == "clockwise" { -degrees } else { degrees }
+}
+
+// Lays the part by the named edge, and then by the printed angle. Either way it takes up no more
+// than its width, which is what the strip was chosen for.
+fn check_turn(line: Str, width: Exact, outline: [Point]) {
+  (turn, some(rest)) = line.cut(',') else panic("expected a comma")
+  edge = read_edge(read_blanks(rest, "to lay edge $ along the strip")[0], outline)
+  expect edge.frame(outline).height.compare(width) == 0
+
+  // A rounded angle may be off by half a thousandth of a degree, and any other only by a float's
+  // error.
+  angle = read_turn(turn).to_radians()
+  slack = 1e-12 + if turn.contains("~") { F64(0.0005).to_radians() } else { 0.0 }
+  for point in outline {
+    (x, y) = (F64(point.x - edge.from.x), F64(point.y - edge.from.y))
+    turned_y = x * angle.sin() + y * angle.cos()
+    height = F64(edge.above(point)) / F64(edge.along(edge.to)).sqrt()
+    expect (turned_y.abs() - height).abs() <= slack * x.hypot(y)
+  }
+}
+
+pub fn check(report: Str, name: Str, outline: [Point], stock: Stock) {
+  lines = report.lines()
+  expect lines.size == 6 and lines[0] == "part {name}"
+  width = check_width(lines[1], outline)
+  check_span(lines[2], outline)
+  check_rectangle(lines[3], outline)
+  check_strip(lines[4], width, stock)
+  check_turn(lines[5], width, outline)
+}
+
+// Returns the two widths, with this many decimal places, that are just short of the outline's and
+// just enough for it. One that would be 0 is left out.
+pub fn close_widths(outline: [Point], places: Size) -> List<Text> {
+  var width = product_over(i128.max_value(), 1, 1)
+  for ruler in rulers(outline) {
+    height = ruler.frame(outline).height
+    if height.compare(width) < 0 { width = height }
+  }
+
+  scaled = width.over.mul(whole("100").pow(places)).sub_int(1).div_rem_floor(width.under)
+  short = (scaled else panic("a ruler has a length")).quotient.magnitude.sqrt().to_integer()
+  [short, short.add_int(1)].filter(units => not units.is_zero()).map(units => {
+    digits = units.decimal().pad_start(places + 1, '0')
+    point = digits.size - places
+    if places == 0 { digits } else { "{digits[..point]}.{digits[point..]}" }
+  })
+}
