@@ -3,6 +3,7 @@
 import big { Nat }
 import ./fraction { Fraction }
 import ./geometry { Vector }
+import ./plane { Arrow }
 
 const places = 3
 
@@ -33,15 +34,36 @@ fn quotient(dividend: Nat, divisor: Nat) -> Nat {
   (dividend.div_rem(divisor) else panic("a denominator and its factors aren't 0")).quotient
 }
 
-// Writes the least turn that makes an edge parallel to the x axis. An upright edge turns clockwise.
+// A turn of at most a right angle, whose tangent is rise / run.
+data Turn { run: Int, rise: Int, is_clockwise: Bool }
+
+// The arrow also grows, by a factor that doesn't depend on it.
+spec fn Turn.applied_to(self, arrow: Arrow) -> Arrow {
+  sine = if @is_clockwise { -@rise } else { @rise }
+  Arrow { x: arrow.x * @run - arrow.y * sine, y: arrow.x * sine + arrow.y * @run }
+}
+
+// Returns the least turn that makes an edge parallel to the x axis. An upright edge turns
+// clockwise.
+fn leveling(edge: Vector) -> Turn {
+  claim result.run >= 0, result.rise >= 0
+  claim result.applied_to(plane.of(edge)).y == 0
+  claim if plane.of(edge).is_direction() { result.applied_to(plane.of(edge)).x != 0 }
+
+  is_clockwise = edge.x == 0 or (edge.x > 0) == (edge.y > 0)
+  Turn { run: edge.x.abs(), rise: edge.y.abs(), is_clockwise }
+}
+
 pub fn turn_to_level(edge: Vector) -> Text {
-  if edge.y == 0 { return "none" }
-  if edge.x == 0 { return "90 degrees clockwise" }
+  turn = leveling(edge)
+  if turn.rise == 0 { return "none" }
+  "{degrees(turn)} degrees {if turn.is_clockwise { "clockwise" } else { "counterclockwise" }}"
+}
+
+fn degrees(turn: Turn) -> Text {
+  if turn.run == 0 { return "90" }
+  if turn.rise == turn.run { return "45" }
 
   // No other slope between grid points is a terminating decimal of degrees.
-  (run, rise) = (edge.x.abs(), edge.y.abs())
-  degrees = F64(rise).atan2(F64(run)).to_degrees()
-  amount = if rise == run { "45" } else { "~{degrees.to_fixed(places)}" }
-  slopes_up = (edge.x > 0) == (edge.y > 0)
-  "{amount} degrees {if slopes_up { "clockwise" } else { "counterclockwise" }}"
+  "~{F64(turn.rise).atan2(F64(turn.run)).to_degrees().to_fixed(places)}"
 }

@@ -31,3 +31,12 @@ test "an edge is leveled by the least turn, whichever way it points" {
   expect turn_to_level(Vector { x: 4 * sign, y: 3 * sign }) == "~36.870 degrees clockwise"
   expect turn_to_level(Vector { x: -3 * sign, y: 4 * sign }) == "~53.130 degrees counterclockwise"
 }
+
+test "a turn is exact only if the slope is, however long the edge" {
+  far = 2_000_000_000_000_000_000
+  expect turn_to_level(Vector { x: far, y: far }) == "45 degrees clockwise"
+  expect turn_to_level(Vector { x: far, y: far - 1 }) == "~45.000 degrees clockwise"
+  expect turn_to_level(Vector { x: far, y: -1 }) == "~0.000 degrees counterclockwise"
+  expect turn_to_level(Vector { x: -1, y: far }) == "~90.000 degrees counterclockwise"
+  expect turn_to_level(Vector { x: 4 << 58, y: 3 << 58 }) == "~36.870 degrees clockwise"
+}
