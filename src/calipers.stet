@@ -48,6 +48,17 @@ pub spec fn Grip.exact_squared_length(self) -> Ratio {
   Ratio { over: square(dot(@heading(), arrow(@back, @front))), under: dot(@heading(), @heading()) }
 }
 
+// The squares of the rectangle's two sides.
+pub spec fn Grip.exact_short_side(self) -> Ratio {
+  (height, length) = (@exact_squared_height(), @exact_squared_length())
+  if height.is_at_most(length) { height } else { length }
+}
+
+pub spec fn Grip.exact_long_side(self) -> Ratio {
+  (height, length) = (@exact_squared_height(), @exact_squared_length())
+  if height.is_at_most(length) { length } else { height }
+}
+
 pub spec fn Grip.exact_area(self) -> Ratio {
   Ratio {
     over: dot(@heading(), arrow(@back, @front)) * dot(@heading().left(), arrow(@from, @top)),

@@ -63,6 +63,15 @@ pub spec fn is_smallest(grip: Grip, outline: [Point]) -> Bool {
     }
 }
 
+// The grip's rectangle has an area, and none of as little area, at any angle, has a shorter side.
+pub spec fn is_slimmest(grip: Grip, outline: [Point]) -> Bool {
+  grip.exact_area().over > 0 and every direction: Arrow {
+    if direction.is_direction() and area_along(outline, direction).is_at_most(grip.exact_area()) {
+      grip.exact_short_side().is_at_most(squared_width_across(outline, direction))
+    }
+  }
+}
+
 // Returns none if the outline's points all lie on one line.
 pub fn measure(outline: [Point]) -> Measures? {
   // The only recursion is in the library's arithmetic, whose numbers here have under 400 bits.
@@ -72,6 +81,7 @@ pub fn measure(outline: [Point]) -> Measures? {
   claim if result is some(found) { is_narrowest(found.narrowest, outline) }
   claim if result is some(found) { is_longest(found.longest, outline) }
   claim if result is some(found) { is_smallest(found.smallest, outline) }
+  claim if result is some(found) { is_slimmest(found.smallest, outline) }
 
   wrapped = try Hull.around(outline)
   grips = calipers.roll(wrapped)
@@ -84,11 +94,14 @@ pub fn measure(outline: [Point]) -> Measures? {
   proof lowest_grip_is_narrowest(wrapped.corners, outline, grips, found.narrowest)
   proof widest_grip_is_longest(wrapped.corners, outline, grips, found.longest)
   proof least_grip_is_smallest(wrapped.corners, outline, grips, found.smallest)
+  proof least_grip_is_slimmest(wrapped.corners, outline, grips, found.smallest)
   found
 }
 
 // The squares of the rectangle's sides, with the shorter first.
 pub fn squared_sides(grip: Grip) -> (Fraction, Fraction) {
+  claim result.0.value() == grip.exact_short_side(), result.1.value() == grip.exact_long_side()
+
   (height, length) = (grip.squared_height(), grip.squared_length())
   if height.compare(length) <= 0 { (height, length) } else { (length, height) }
 }
@@ -141,11 +154,7 @@ fn smallest(grips: [Grip]) -> Grip {
 // Rectangles of one area may have different sides, as an acute triangle's three do. If the order of
 // the edges broke that tie, mirroring a part would change its measurements.
 fn is_smaller(grip: Grip, other: Grip) -> Bool {
-  claim if result {
-    grip.exact_area().is_at_most(other.exact_area())
-  } else {
-    other.exact_area().is_at_most(grip.exact_area())
-  }
+  claim if result { is_no_larger(grip, other) } else { is_no_larger(other, grip) }
 
   order = grip.area().compare(other.area())
   order < 0 or (order == 0 and squared_sides(grip).0.compare(squared_sides(other).0) < 0)

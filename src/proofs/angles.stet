@@ -1,5 +1,6 @@
 // Why it's enough to measure at the hull's edges. Between two angles at which a jaw lies on an
-// edge, neither the width nor the area dips below what it is at both of them.
+// edge, neither the width nor the area dips below what it is at both of them. The area doesn't even
+// stay level, so every rectangle of least area lies on an edge.
 import ../geometry { Point }
 import ../hull { wraps }
 import ../plane { Arrow, Ratio, area_along, cross, dot, extent, square, squared_width_across }
@@ -10,6 +11,7 @@ import ./sectors { Sector, edge_at }
 proof fn means(a: Int, b: Int, low: Int) {
   require a >= 0, b >= 0, low * low <= a * b
   claim 2 * low <= a + b
+  claim if low * low < a * b { 2 * low < a + b }
 }
 
 pub proof fn squares_keep_order(a: Int, b: Int) {
@@ -38,6 +40,9 @@ proof fn mixed_surplus(floor: Ratio, p: Arrow, q: Arrow, u: Arrow, v: Arrow) {
   require dot(u, p) >= 0, dot(u, q) >= 0, dot(v, p) >= 0, dot(v, q) >= 0
   require surplus(floor, p, q, u, u) >= 0, surplus(floor, p, q, v, v) >= 0
   claim surplus(floor, p, q, u, v) + surplus(floor, p, q, v, u) >= 0
+  claim if floor.over > 0 and cross(u, v) > 0 {
+    surplus(floor, p, q, u, v) + surplus(floor, p, q, v, u) > 0
+  }
 
   prove dot(u, u) * dot(v, v) == dot(u, v) * dot(u, v) + cross(u, v) * cross(u, v)
 
@@ -76,7 +81,9 @@ proof fn mixed_terms(
     uv * uv <= uu * vv
   require over * uu <= up * uq * under, over * vv <= vp * vq * under
   claim 2 * (over * uv) <= up * vq * under + vp * uq * under
+  claim if over > 0 and uv * uv < uu * vv { 2 * (over * uv) < up * vq * under + vp * uq * under }
 
+  if over > 0 { scaling_keeps_order(uu * vv, uv * uv, over * over) }
   products_keep_order(over * uu, up * uq * under, over * vv, vp * vq * under)
   means(up * vq * under, vp * uq * under, over * uv)
 }
@@ -105,6 +112,9 @@ proof fn no_dip(floor: Ratio, p: Arrow, q: Arrow, sector: Sector, direction: Arr
   require floor.is_at_most(product_at(p, q, sector.first)),
     floor.is_at_most(product_at(p, q, sector.last))
   claim floor.is_at_most(product_at(p, q, direction))
+  claim if floor.over > 0 and sector.owns(direction) and cross(direction, sector.last) > 0 {
+    not product_at(p, q, direction).is_at_most(floor)
+  }
 
   // The direction, times `scale`, is a * u + b * v.
   (u, v) = (sector.first, sector.last)
@@ -133,6 +143,7 @@ proof fn weighted_sum(scale: Int, a: Int, b: Int, total: Int, x: Int, y: Int, z:
   require scale > 0, a >= 0, b >= 0, x >= 0, y >= 0, z >= 0
   require scale * scale * total == a * a * x + a * b * y + b * b * z
   claim total >= 0
+  claim if a > 0 and b > 0 and y > 0 { total > 0 }
 }
 
 spec fn product_at(p: Arrow, q: Arrow, direction: Arrow) -> Ratio {
@@ -172,7 +183,7 @@ pub proof fn least_width_is_at_an_edge(
   no_dip(floor, across, across, sector, direction)
 }
 
-proof fn quarter_turn_keeps_area(outline: [Point], direction: Arrow) {
+pub proof fn quarter_turn_keeps_area(outline: [Point], direction: Arrow) {
   claim area_along(outline, direction.left()) == area_along(outline, direction)
   claim area_along(outline, direction.right()) == area_along(outline, direction)
 
@@ -207,6 +218,7 @@ proof fn area_is_a_product(corners: [Point], outline: [Point], direction: Arrow,
     same_four_contacts(corners, direction).covers(other)
   claim area_along(outline, other)
     == product_at(gap(corners, direction), gap(corners, direction.left()).right(), other)
+  claim extent(outline, other) == dot(other, gap(corners, direction))
   claim dot(other, gap(corners, direction)) >= 0,
     dot(other, gap(corners, direction.left()).right()) >= 0
 
@@ -232,6 +244,9 @@ pub proof fn least_area_is_at_an_edge(
   }
 
   claim floor.is_at_most(area_along(outline, direction))
+  claim if floor.over > 0 and area_along(outline, direction).is_at_most(floor) {
+    cross(direction, same_four_contacts(corners, direction).last) == 0
+  }
 
   prove every at in 0..corners.size {
     floor.is_at_most(area_along(outline, edge_at(corners, at).left()))
@@ -248,4 +263,96 @@ pub proof fn least_area_is_at_an_edge(
   area_is_a_product(corners, outline, direction, sector.first)
   area_is_a_product(corners, outline, direction, sector.last)
   no_dip(floor, gap(corners, direction), gap(corners, direction.left()).right(), sector, direction)
+}
+
+proof fn parallel_products_are_equal(p: Arrow, q: Arrow, u: Arrow, v: Arrow) {
+  require cross(u, v) == 0
+  claim product_at(p, q, u).equals(product_at(p, q, v))
+
+  prove dot(u, p) * dot(u, q) * dot(v, v) - dot(v, p) * dot(v, q) * dot(u, u)
+    == cross(u, v) * (dot(u, p) * cross(q, v) + dot(v, q) * cross(p, u))
+}
+
+// Lengthening an arrow changes nothing that's measured along it.
+proof fn parallel_measures_are_equal(
+  corners: [Point],
+  outline: [Point],
+  direction: Arrow,
+  other: Arrow,
+) {
+  require wraps(corners, outline), direction.is_direction(), cross(direction, other) == 0
+  require other == same_four_contacts(corners, direction).last
+  claim area_along(outline, direction).equals(area_along(outline, other))
+  claim squared_width_across(outline, direction).equals(squared_width_across(outline, other))
+
+  (across, aside) = (gap(corners, direction), gap(corners, direction.left()).right())
+  four_contacts_change_at_edges(corners, outline, direction)
+  area_is_a_product(corners, outline, direction, direction)
+  area_is_a_product(corners, outline, direction, other)
+  parallel_products_are_equal(across, aside, direction, other)
+  prove squared_width_across(outline, direction) == product_at(across, across, direction)
+  prove squared_width_across(outline, other) == product_at(across, across, other)
+  parallel_products_are_equal(across, across, direction, other)
+}
+
+// If the rectangle in this direction has no more area than `floor`, it's at least `side` across.
+pub spec fn is_no_slimmer(outline: [Point], floor: Ratio, side: Ratio, direction: Arrow) -> Bool {
+  if area_along(outline, direction).is_at_most(floor) {
+    side.is_at_most(squared_width_across(outline, direction))
+  } else {
+    true
+  }
+}
+
+proof fn half_turn_is_no_slimmer(outline: [Point], floor: Ratio, side: Ratio, direction: Arrow) {
+  require is_no_slimmer(outline, floor, side, direction)
+  claim is_no_slimmer(outline, floor, side, direction.opposite())
+
+  opposites.extent_ignores_sign(outline, direction)
+  opposites.extent_ignores_sign(outline, direction.left())
+}
+
+pub proof fn shortest_side_is_at_an_edge(
+  corners: [Point],
+  outline: [Point],
+  floor: Ratio,
+  side: Ratio,
+  direction: Arrow,
+) {
+  require wraps(corners, outline), floor.over > 0, floor.under > 0, side.under > 0
+  require direction.is_direction()
+  require every at in 0..corners.size {
+    floor.is_at_most(area_along(outline, edge_at(corners, at)))
+  }
+
+  require every at in 0..corners.size {
+    is_no_slimmer(outline, floor, side, edge_at(corners, at))
+      and is_no_slimmer(outline, floor, side, edge_at(corners, at).left())
+  }
+
+  claim is_no_slimmer(outline, floor, side, direction)
+
+  if area_along(outline, direction).is_at_most(floor) {
+    flush = same_four_contacts(corners, direction).last
+    four_contacts_change_at_edges(corners, outline, direction)
+    prove every at in 0..corners.size {
+      is_no_slimmer(outline, floor, side, edge_at(corners, at).opposite())
+        and is_no_slimmer(outline, floor, side, edge_at(corners, at).right())
+    } by {
+      half_turn_is_no_slimmer(outline, floor, side, edge_at(corners, at))
+      half_turn_is_no_slimmer(outline, floor, side, edge_at(corners, at).left())
+    }
+
+    prove is_no_slimmer(outline, floor, side, flush)
+    least_area_is_at_an_edge(corners, outline, floor, direction)
+    parallel_measures_are_equal(corners, outline, direction, flush)
+    prove flush.is_direction()
+    prove dot(flush, flush) > 0 and dot(direction, direction) > 0
+    plane.ratios_are_ordered(area_along(outline, flush), area_along(outline, direction), floor)
+    plane.ratios_are_ordered(
+      side,
+      squared_width_across(outline, flush),
+      squared_width_across(outline, direction),
+    )
+  }
 }

@@ -44,20 +44,41 @@ proof fn lowest_grip_is_narrowest(corners: [Point], outline: [Point], grips: [Gr
   }
 }
 
+// Orders rectangles by their areas, and then by their short sides.
+spec fn is_no_larger(grip: Grip, other: Grip) -> Bool {
+  grip.exact_area().is_at_most(other.exact_area())
+    and (not other.exact_area().is_at_most(grip.exact_area())
+      or grip.exact_short_side().is_at_most(other.exact_short_side()))
+}
+
+proof fn rectangles_are_ordered(a: Grip, b: Grip, c: Grip) {
+  require is_no_larger(a, b), is_no_larger(b, c)
+  claim is_no_larger(a, c)
+
+  edge_has_a_length(a)
+  edge_has_a_length(b)
+  edge_has_a_length(c)
+  plane.ratios_are_ordered(a.exact_area(), b.exact_area(), c.exact_area())
+  if c.exact_area().is_at_most(a.exact_area()) {
+    plane.ratios_are_ordered(b.exact_area(), c.exact_area(), a.exact_area())
+    plane.ratios_are_ordered(c.exact_area(), a.exact_area(), b.exact_area())
+    plane.ratios_are_ordered(a.exact_short_side(), b.exact_short_side(), c.exact_short_side())
+  }
+}
+
 spec fn has_least_area(best: Grip, grips: [Grip]) -> Bool {
-  every grip in grips { best.exact_area().is_at_most(grip.exact_area()) }
+  every grip in grips { is_no_larger(best, grip) }
 }
 
 proof fn lesser_of_two(best: Grip, next: Grip, grips: [Grip]) {
   require has_least_area(best, grips)
-  claim if best.exact_area().is_at_most(next.exact_area()) { has_least_area(best, grips + [next]) }
-  claim if next.exact_area().is_at_most(best.exact_area()) { has_least_area(next, grips + [next]) }
+  claim if is_no_larger(best, next) { has_least_area(best, grips + [next]) }
+  claim if is_no_larger(next, best) { has_least_area(next, grips + [next]) }
 
-  (new, had) = (next.exact_area(), best.exact_area())
-  if new.is_at_most(had) {
-    prove every grip in grips { new.is_at_most(grip.exact_area()) } by {
-      edge_has_a_length(best)
-      plane.ratios_are_ordered(new, had, grip.exact_area())
+  if is_no_larger(next, best) {
+    prove is_no_larger(next, next)
+    prove every grip in grips { is_no_larger(next, grip) } by {
+      rectangles_are_ordered(next, best, grip)
     }
   }
 }
@@ -80,6 +101,82 @@ proof fn least_grip_is_smallest(corners: [Point], outline: [Point], grips: [Grip
     if direction.is_direction() { floor.is_at_most(area_along(outline, direction)) }
   } by {
     angles.least_area_is_at_an_edge(corners, outline, floor, direction)
+  }
+}
+
+// The hull bends, so some point is above the grip's edge.
+proof fn rectangle_has_an_area(corners: [Point], outline: [Point], grip: Grip, at: Int) {
+  require hull.wraps(corners, outline), grip.is_on_edge(corners, at), grip.is_closed_on(outline)
+  claim grip.exact_area().over > 0
+
+  (forward, upward) = (grip.heading(), grip.heading().left())
+  before = corners[hull.previous(corners, at)]
+  prove outline.has(before) and plane.side(before, grip.from, grip.to) > 0
+  prove plane.leads(upward, grip.top, before)
+  prove plane.dot(upward, plane.arrow(grip.from, grip.top))
+    == plane.side(before, grip.from, grip.to)
+      + plane.reach(upward, grip.top)
+      - plane.reach(upward, before)
+  prove plane.dot(upward, plane.arrow(grip.from, grip.top)) > 0
+  edge_has_a_length(grip)
+  prove plane.dot(forward, plane.arrow(grip.back, grip.front))
+    == plane.dot(forward, forward)
+      + plane.reach(forward, grip.front)
+      - plane.reach(forward, grip.to)
+      + plane.reach(forward.opposite(), grip.back)
+      - plane.reach(forward.opposite(), grip.from)
+  prove plane.dot(forward, plane.arrow(grip.back, grip.front)) > 0
+}
+
+proof fn larger_grip_is_no_slimmer(best: Grip, grip: Grip, outline: [Point]) {
+  require grip.is_closed_on(outline), is_no_larger(best, grip)
+  claim best.exact_area().is_at_most(area_along(outline, grip.heading()))
+  claim angles.is_no_slimmer(outline, best.exact_area(), best.exact_short_side(), grip.heading())
+  claim angles.is_no_slimmer(
+    outline,
+    best.exact_area(),
+    best.exact_short_side(),
+    grip.heading().left(),
+  )
+
+  calipers.jaws_make_the_rectangle(grip, outline)
+  calipers.height_is_the_width(grip, outline)
+  angles.quarter_turn_keeps_area(outline, grip.heading())
+  edge_has_a_length(best)
+  if grip.exact_area().is_at_most(best.exact_area()) {
+    prove grip.exact_short_side().is_at_most(grip.exact_long_side())
+    plane.ratios_are_ordered(
+      best.exact_short_side(),
+      grip.exact_short_side(),
+      grip.exact_long_side(),
+    )
+  }
+}
+
+proof fn least_grip_is_slimmest(corners: [Point], outline: [Point], grips: [Grip], best: Grip) {
+  require hull.wraps(corners, outline), calipers.grips_each_edge(grips, corners, outline)
+  require grips.has(best), has_least_area(best, grips)
+  claim is_slimmest(best, outline)
+
+  (floor, side) = (best.exact_area(), best.exact_short_side())
+  edge_has_a_length(best)
+  prove every at in 0..grips.size { grips[at].exact_area().over > 0 } by {
+    rectangle_has_an_area(corners, outline, grips[at], at)
+  }
+
+  prove floor.over > 0
+  prove every at in 0..corners.size {
+    floor.is_at_most(area_along(outline, sectors.edge_at(corners, at)))
+      and angles.is_no_slimmer(outline, floor, side, sectors.edge_at(corners, at))
+      and angles.is_no_slimmer(outline, floor, side, sectors.edge_at(corners, at).left())
+  } by {
+    larger_grip_is_no_slimmer(best, grips[at], outline)
+  }
+
+  prove every direction: Arrow {
+    if direction.is_direction() { angles.is_no_slimmer(outline, floor, side, direction) }
+  } by {
+    angles.shortest_side_is_at_an_edge(corners, outline, floor, side, direction)
   }
 }
 
