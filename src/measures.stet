@@ -72,6 +72,14 @@ pub spec fn is_slimmest(grip: Grip, outline: [Point]) -> Bool {
   }
 }
 
+// Rules 3 and 4 of NOTES.md, and the rule for rectangles that tie.
+pub spec fn Measures.are_true_of(self, outline: [Point]) -> Bool {
+  is_narrowest(@narrowest, outline)
+    and is_longest(@longest, outline)
+    and is_smallest(@smallest, outline)
+    and is_slimmest(@smallest, outline)
+}
+
 // Returns none if the outline's points all lie on one line.
 pub fn measure(outline: [Point]) -> Measures? {
   // The only recursion is in the library's arithmetic, whose numbers here have under 400 bits.

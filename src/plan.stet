@@ -2,7 +2,7 @@
 import ./calipers { Grip }
 import ./geometry { Point }
 import ./job { Job, Mistake }
-import ./measures { Measures, is_longest, is_narrowest, is_smallest, measure }
+import ./measures { Measures, is_narrowest, measure }
 import ./plane { Arrow, Ratio, is_flat, side, square, squared_distance, squared_width_across }
 import ./proofs/angles
 import ./stock { Strip, is_thrifty }
@@ -38,15 +38,8 @@ spec fn Placement.wastes_nothing(self, outline: [Point], strips: [Strip]) -> Boo
   }
 }
 
-// Rules 3 and 4.
-spec fn Placement.has_true_measures(self, outline: [Point]) -> Bool {
-  is_narrowest(@measures.narrowest, outline)
-    and is_longest(@measures.longest, outline)
-    and is_smallest(@measures.smallest, outline)
-}
-
 spec fn Placement.follows_the_rules(self, outline: [Point], strips: [Strip]) -> Bool {
-  @is_safe(outline, strips) and @wastes_nothing(outline, strips) and @has_true_measures(outline)
+  @is_safe(outline, strips) and @wastes_nothing(outline, strips) and @measures.are_true_of(outline)
 }
 
 // Returns none if the outline's points all lie on one line.

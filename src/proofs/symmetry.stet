@@ -1,11 +1,13 @@
-// Shifting or mirroring an outline changes neither its width, its span nor its least area. Each is
+// Shifting or mirroring an outline changes neither its width, its span nor its rectangle. Each is
 // the best over all directions, and the moved outline has the same extent in the moved direction.
+import ../calipers { Grip }
 import ../geometry { Point }
-import ../measures { Measures, is_longest, is_narrowest, is_smallest, measure }
+import ../measures { Measures, is_slimmest, is_smallest, measure }
 import ../plane {
-  Arrow, area_along, arrow, dot, extent, is_farthest, is_flat, leader, leads, reach, side,
-  squared_distance, squared_width_across,
+  Arrow, Ratio, square, area_along, arrow, dot, extent, is_farthest, is_flat, leader, leads, reach,
+  side, squared_distance, squared_width_across,
 }
+import ./angles
 import ./opposites
 
 // Any flip or quarter turn of the grid, and then a shift.
@@ -31,21 +33,45 @@ pub spec fn Motion.moves(self, before: [Point], after: [Point]) -> Bool {
     }
 }
 
+pub spec fn have_same_values(a: Measures, b: Measures) -> Bool {
+  a.narrowest.exact_squared_height().equals(b.narrowest.exact_squared_height())
+    and squared_distance(a.longest.from, a.longest.to)
+      == squared_distance(b.longest.from, b.longest.to)
+    and a.smallest.exact_area().equals(b.smallest.exact_area())
+    and a.smallest.exact_short_side().equals(b.smallest.exact_short_side())
+    and a.smallest.exact_long_side().equals(b.smallest.exact_long_side())
+}
+
 // Rule 5 of NOTES.md.
 pub proof fn moving_changes_no_measure(motion: Motion, before: [Point], after: [Point]) {
   require motion.moves(before, after)
-  claim if measure(before) is some(a) and measure(after) is some(b) {
-    a.narrowest.exact_squared_height().equals(b.narrowest.exact_squared_height())
-      and squared_distance(a.longest.from, a.longest.to)
-        == squared_distance(b.longest.from, b.longest.to)
-      and a.smallest.exact_area().equals(b.smallest.exact_area())
-  }
+  claim (measure(before) is none) == (measure(after) is none)
+  claim if measure(before) is some(a) and measure(after) is some(b) { have_same_values(a, b) }
 
+  inverse_moves_back(motion, before, after)
+  flat_outline_stays_flat(motion, before, after)
+  flat_outline_stays_flat(inverse(motion), after, before)
   if measure(before) is some(a) and measure(after) is some(b) {
-    inverse_moves_back(motion, before, after)
-    moved_measures_are_as_good(motion, before, after, a, b)
-    moved_measures_are_as_good(inverse(motion), after, before, b, a)
+    true_measures_agree(motion, before, after, a, b)
   }
+}
+
+proof fn true_measures_agree(
+  motion: Motion,
+  before: [Point],
+  after: [Point],
+  a: Measures,
+  b: Measures,
+) {
+  require motion.moves(before, after), a.are_true_of(before), b.are_true_of(after)
+  claim have_same_values(a, b)
+
+  inverse_moves_back(motion, before, after)
+  moved_measures_are_as_good(motion, before, after, a, b)
+  moved_measures_are_as_good(inverse(motion), after, before, b, a)
+  moved_rectangle_is_as_slim(motion, before, after, a.smallest, b.smallest)
+  moved_rectangle_is_as_slim(inverse(motion), after, before, b.smallest, a.smallest)
+  long_sides_agree(a.smallest, b.smallest)
 }
 
 spec fn inverse(motion: Motion) -> Motion {
@@ -140,13 +166,7 @@ proof fn moved_measures_are_as_good(
   a: Measures,
   b: Measures,
 ) {
-  require motion.moves(before, after)
-  require is_narrowest(a.narrowest, before),
-    is_longest(a.longest, before),
-    is_smallest(a.smallest, before)
-  require is_narrowest(b.narrowest, after),
-    is_longest(b.longest, after),
-    is_smallest(b.smallest, after)
+  require motion.moves(before, after), a.are_true_of(before), b.are_true_of(after)
   claim b.narrowest.exact_squared_height().is_at_most(a.narrowest.exact_squared_height())
   claim squared_distance(a.longest.from, a.longest.to)
     <= squared_distance(b.longest.from, b.longest.to)
@@ -158,4 +178,99 @@ proof fn moved_measures_are_as_good(
   prove motion.turn(across).is_direction() and motion.turn(along).is_direction()
   (from, to) = (a.longest.from, a.longest.to)
   pair_moves(motion, from, to, image(motion, from, after), image(motion, to, after), along)
+}
+
+proof fn moved_rectangle_is_as_slim(
+  motion: Motion,
+  before: [Point],
+  after: [Point],
+  a: Grip,
+  b: Grip,
+) {
+  require motion.moves(before, after), is_smallest(a, before), is_slimmest(b, after)
+  require a.exact_area().is_at_most(b.exact_area())
+  claim b.exact_short_side().is_at_most(a.exact_short_side())
+
+  (across, along) = (a.heading().left(), a.heading())
+  angles.quarter_turn_keeps_area(before, along)
+  width_and_area_move(motion, before, after, across)
+  width_and_area_move(motion, before, after, along)
+  prove motion.turn(across).is_direction() and motion.turn(along).is_direction()
+}
+
+proof fn sides_make_the_area(grip: Grip) {
+  require grip.exact_area().over > 0
+  claim grip.exact_short_side().over * grip.exact_long_side().over == square(grip.exact_area().over)
+  claim grip.exact_short_side().over > 0, grip.exact_area().under > 0
+  claim grip.exact_short_side().under == grip.exact_area().under
+  claim grip.exact_long_side().under == grip.exact_area().under
+}
+
+// The long side is the area divided by the short one.
+proof fn long_sides_agree(a: Grip, b: Grip) {
+  require a.exact_area().over > 0, b.exact_area().over > 0, a.exact_area().equals(b.exact_area())
+  require a.exact_short_side().equals(b.exact_short_side())
+  claim a.exact_long_side().equals(b.exact_long_side())
+
+  sides_make_the_area(a)
+  sides_make_the_area(b)
+  quotients_agree(
+    a.exact_area(),
+    a.exact_short_side(),
+    a.exact_long_side(),
+    b.exact_area(),
+    b.exact_short_side(),
+    b.exact_long_side(),
+  )
+}
+
+proof fn quotients_agree(
+  area: Ratio,
+  short: Ratio,
+  long: Ratio,
+  area_b: Ratio,
+  short_b: Ratio,
+  long_b: Ratio,
+) {
+  require short.over * long.over == square(area.over),
+    short_b.over * long_b.over == square(area_b.over)
+  require short.under == area.under, long.under == area.under
+  require short_b.under == area_b.under, long_b.under == area_b.under
+  require short.over > 0, area_b.under > 0, area.equals(area_b), short.equals(short_b)
+  claim long.equals(long_b)
+
+  factor = short.over * area_b.under
+  prove factor > 0 and factor == short_b.over * area.under
+  prove long.over * area_b.under * factor == square(area.over * area_b.under)
+  prove long_b.over * area.under * factor == square(area_b.over * area.under)
+  prove area.over * area_b.under == area_b.over * area.under
+  angles.scaling_keeps_order(long.over * area_b.under, long_b.over * area.under, factor)
+  angles.scaling_keeps_order(long_b.over * area.under, long.over * area_b.under, factor)
+}
+
+proof fn line_moves(motion: Motion, a: Point, b: Point, c: Point, after: [Point]) {
+  require is_flat(after)
+  require any to in after { motion.takes(a, to) }
+  require any to in after { motion.takes(b, to) }
+  require any to in after { motion.takes(c, to) }
+  claim side(a, b, c) == 0
+
+  (p, q, r) = (image(motion, a, after), image(motion, b, after), image(motion, c, after))
+  prove arrow(p, q) == motion.turn(arrow(a, b)) and arrow(p, r) == motion.turn(arrow(a, c))
+  prove side(p, q, r) == side(a, b, c) or side(p, q, r) == -side(a, b, c)
+}
+
+proof fn flat_outline_stays_flat(motion: Motion, before: [Point], after: [Point]) {
+  require motion.moves(before, after)
+  claim if is_flat(after) { is_flat(before) }
+
+  if is_flat(after) {
+    prove every a in before {
+      every b in before {
+        every c in before { side(a, b, c) == 0 }
+      }
+    } by {
+      line_moves(motion, a, b, c, after)
+    }
+  }
 }
