@@ -5,7 +5,7 @@ import ./job { Job, Mistake }
 import ./measures { Measures, is_narrowest, measure }
 import ./plane { Arrow, Ratio, is_flat, side, square, squared_distance, squared_width_across }
 import ./proofs/angles
-import ./stock { Strip, is_thrifty }
+import ./stock { Strip, is_the_choice, is_thrifty }
 
 part proofs/plan
 
@@ -38,8 +38,11 @@ spec fn Placement.wastes_nothing(self, outline: [Point], strips: [Strip]) -> Boo
   }
 }
 
-spec fn Placement.follows_the_rules(self, outline: [Point], strips: [Strip]) -> Bool {
-  @is_safe(outline, strips) and @wastes_nothing(outline, strips) and @measures.are_true_of(outline)
+pub spec fn Placement.follows_the_rules(self, outline: [Point], strips: [Strip]) -> Bool {
+  @is_safe(outline, strips)
+    and @wastes_nothing(outline, strips)
+    and @measures.are_true_of(outline)
+    and is_the_choice(@strip, strips, @measures.narrowest.exact_squared_height())
 }
 
 // Returns none if the outline's points all lie on one line.

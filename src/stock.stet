@@ -27,6 +27,25 @@ pub spec fn is_thrifty(chosen: Strip?, strips: [Strip], squared_width: Ratio) ->
   }
 }
 
+// This strip admits the part, and each earlier one that does is wider.
+pub spec fn is_first_of_its_width(strips: [Strip], at: Int, squared_width: Ratio) -> Bool {
+  0 <= at < strips.size and strips[at].admits(squared_width) and every earlier in 0..at {
+    not (strips[earlier].admits(squared_width) and strips[earlier].is_no_wider_than(strips[at]))
+  }
+}
+
+// These conditions leave no choice, as `equal_widths_get_one_strip` shows.
+pub spec fn is_the_choice(chosen: Strip?, strips: [Strip], squared_width: Ratio) -> Bool {
+  is_thrifty(chosen, strips, squared_width)
+    and if chosen is some(best) {
+      any at in 0..strips.size {
+        strips[at] == best and is_first_of_its_width(strips, at, squared_width)
+      }
+    } else {
+      true
+    }
+}
+
 // Takes the square of the part's width.
 fn Strip.holds(self, squared_width: Fraction) -> Bool {
   claim result == @admits(squared_width.value())
@@ -47,12 +66,19 @@ pub fn choose(strips: [Strip], squared_width: Fraction) -> Size? {
   }
 
   claim is_thrifty(strip_at(strips, result), strips, squared_width.value())
+  claim if result is some(at) { is_first_of_its_width(strips, at, squared_width.value()) }
 
   var chosen: Size? = none
   for at, strip in strips {
+    invariant is_thrifty(strip_at(strips, chosen), strips[..at], squared_width.value())
+    invariant if chosen is some(best) { is_first_of_its_width(strips, best, squared_width.value()) }
+
     proof narrower_of_two(strip_at(strips, chosen), strip, strips[..at], squared_width.value())
     if chosen is some(best) and strips[best].width.compare(strip.width) <= 0 { continue }
-    if strip.holds(squared_width) { chosen = at }
+    if strip.holds(squared_width) {
+      proof narrower_is_first(strip_at(strips, chosen), strips, at, squared_width.value())
+      chosen = at
+    }
   }
 
   chosen
@@ -65,5 +91,45 @@ proof fn narrower_of_two(chosen: Strip?, next: Strip, strips: [Strip], squared_w
     is_thrifty(chosen, strips + [next], squared_width)
   } else {
     is_thrifty(next, strips + [next], squared_width)
+  }
+}
+
+proof fn narrower_is_first(chosen: Strip?, strips: [Strip], at: Int, squared_width: Ratio) {
+  require 0 <= at < strips.size, is_thrifty(chosen, strips[..at], squared_width)
+  require strips[at].admits(squared_width)
+  require not (chosen is some(best) and best.is_no_wider_than(strips[at]))
+  claim is_first_of_its_width(strips, at, squared_width)
+
+  prove every earlier in 0..at {
+    not (strips[earlier].admits(squared_width) and strips[earlier].is_no_wider_than(strips[at]))
+  } by {
+    prove strips[..at][earlier] == strips[earlier]
+    if chosen is some(best)
+        and best.is_no_wider_than(strips[earlier])
+        and strips[earlier].is_no_wider_than(strips[at]) {
+      plane.ratios_are_ordered(
+        best.width.value(),
+        strips[earlier].width.value(),
+        strips[at].width.value(),
+      )
+    }
+  }
+}
+
+pub proof fn equal_widths_get_one_strip(
+  strips: [Strip],
+  a: Ratio,
+  b: Ratio,
+  for_a: Strip?,
+  for_b: Strip?,
+) {
+  require a.under > 0, b.under > 0, a.equals(b)
+  require is_the_choice(for_a, strips, a), is_the_choice(for_b, strips, b)
+  claim for_a == for_b
+
+  prove every strip in strips { strip.admits(a) == strip.admits(b) } by {
+    room = strip.width.value().squared()
+    if strip.admits(a) { plane.ratios_are_ordered(b, a, room) }
+    if strip.admits(b) { plane.ratios_are_ordered(a, b, room) }
   }
 }

@@ -7,6 +7,8 @@ import ../plane {
   Arrow, Ratio, square, area_along, arrow, dot, extent, is_farthest, is_flat, leader, leads, reach,
   side, squared_distance, squared_width_across,
 }
+import ../plan { Placement }
+import ../stock { Strip }
 import ./angles
 import ./opposites
 
@@ -54,6 +56,32 @@ pub proof fn moving_changes_no_measure(motion: Motion, before: [Point], after: [
   if measure(before) is some(a) and measure(after) is some(b) {
     true_measures_agree(motion, before, after, a, b)
   }
+}
+
+// `place_all` claims that each of its placements follows the rules, so this holds of any two parts,
+// in one job or in two that list the same strips.
+pub proof fn moving_changes_no_strip(
+  motion: Motion,
+  before: [Point],
+  after: [Point],
+  strips: [Strip],
+  a: Placement,
+  b: Placement,
+) {
+  require motion.moves(before, after)
+  require a.follows_the_rules(before, strips), b.follows_the_rules(after, strips)
+  claim a.strip == b.strip, have_same_values(a.measures, b.measures)
+
+  true_measures_agree(motion, before, after, a.measures, b.measures)
+  calipers.height_is_the_width(a.measures.narrowest, before)
+  calipers.height_is_the_width(b.measures.narrowest, after)
+  stock.equal_widths_get_one_strip(
+    strips,
+    a.measures.narrowest.exact_squared_height(),
+    b.measures.narrowest.exact_squared_height(),
+    a.strip,
+    b.strip,
+  )
 }
 
 proof fn true_measures_agree(
