@@ -133,6 +133,39 @@ test "the report is true of slivers, and of parts that fill the grid" with scena
   with_tool(() => audit_job(outlines.map(pairs => points(pairs)), edit rng))
 }
 
+// Returns a report's measures and strip, without the corners or the turn.
+fn printed_measures(report: Str) -> List<Text> {
+  report.lines()[1..5].map(line => "{line.cut_text(", from ").0.cut_text(", on edge ").0}")
+}
+
+test "a shifted or mirrored part is printed with the same measures and strip" with scenarios {
+  // An acute triangle's three rectangles tie. The other outline has a dent, and just fits.
+  scale = each(1, 1_000_003, max_coordinate / 100)
+  shapes: List<List<(Int, Int)>> = [[(0, 0), (6, 0), (2, 5)], [(0, 0), (16, 12), (9, 8), (-3, 4)]]
+  far = max_coordinate - 16 * scale
+  with_tool(
+    () => for shape in shapes {
+      var input = "strip wide {6 * scale}\nstrip first {5 * scale}\nstrip second {5 * scale}.0\n"
+      for motion in 0..8 {
+        moved = shape.map(((x, y)) => {
+          (across, up) = if motion < 4 { (x, y) } else { (y, x) }
+          Point {
+            x: across * scale * (if motion % 2 == 0 { 1 } else { -1 }) + far / 7 * motion,
+            y: up * scale * (if motion % 4 < 2 { 1 } else { -1 }) - far / 7 * motion,
+          }
+        })
+
+        input.add("part p{motion} {written(moved)}\n")
+      }
+
+      reports =
+        run_command("", input: input).stdout.split_text("\n\n").map(text => printed_measures(text))
+      expect reports.size == 8 and reports.all(measures => measures == reports[0])
+      expect reports[0][3].starts_with("  strip      first ")
+    }
+  )
+}
+
 fn refusal(message: Str) -> CommandResult {
   CommandResult { exit_code: 2, stderr: "calipers: {message}\n" }
 }
