@@ -70,9 +70,6 @@ pub fn choose(strips: [Strip], squared_width: Fraction) -> Size? {
 
   var chosen: Size? = none
   for at, strip in strips {
-    invariant is_thrifty(strip_at(strips, chosen), strips[..at], squared_width.value())
-    invariant if chosen is some(best) { is_first_of_its_width(strips, best, squared_width.value()) }
-
     proof narrower_of_two(strip_at(strips, chosen), strip, strips[..at], squared_width.value())
     if chosen is some(best) and strips[best].width.compare(strip.width) <= 0 { continue }
     if strip.holds(squared_width) {
@@ -99,21 +96,6 @@ proof fn narrower_is_first(chosen: Strip?, strips: [Strip], at: Int, squared_wid
   require strips[at].admits(squared_width)
   require not (chosen is some(best) and best.is_no_wider_than(strips[at]))
   claim is_first_of_its_width(strips, at, squared_width)
-
-  prove every earlier in 0..at {
-    not (strips[earlier].admits(squared_width) and strips[earlier].is_no_wider_than(strips[at]))
-  } by {
-    prove strips[..at][earlier] == strips[earlier]
-    if chosen is some(best)
-        and best.is_no_wider_than(strips[earlier])
-        and strips[earlier].is_no_wider_than(strips[at]) {
-      plane.ratios_are_ordered(
-        best.width.value(),
-        strips[earlier].width.value(),
-        strips[at].width.value(),
-      )
-    }
-  }
 }
 
 pub proof fn equal_widths_get_one_strip(
@@ -127,9 +109,5 @@ pub proof fn equal_widths_get_one_strip(
   require is_the_choice(for_a, strips, a), is_the_choice(for_b, strips, b)
   claim for_a == for_b
 
-  prove every strip in strips { strip.admits(a) == strip.admits(b) } by {
-    room = strip.width.value().squared()
-    if strip.admits(a) { plane.ratios_are_ordered(b, a, room) }
-    if strip.admits(b) { plane.ratios_are_ordered(a, b, room) }
-  }
+  prove every strip in strips { strip.admits(a) == strip.admits(b) }
 }

@@ -83,7 +83,6 @@ proof fn mixed_terms(
   claim 2 * (over * uv) <= up * vq * under + vp * uq * under
   claim if over > 0 and uv * uv < uu * vv { 2 * (over * uv) < up * vq * under + vp * uq * under }
 
-  if over > 0 { scaling_keeps_order(uu * vv, uv * uv, over * over) }
   products_keep_order(over * uu, up * uq * under, over * vv, vp * vq * under)
   means(up * vq * under, vp * uq * under, over * uv)
 }
@@ -269,6 +268,7 @@ proof fn parallel_products_are_equal(p: Arrow, q: Arrow, u: Arrow, v: Arrow) {
   require cross(u, v) == 0
   claim product_at(p, q, u).equals(product_at(p, q, v))
 
+  // Their difference is a multiple of cross(u, v).
   prove dot(u, p) * dot(u, q) * dot(v, v) - dot(v, p) * dot(v, q) * dot(u, u)
     == cross(u, v) * (dot(u, p) * cross(q, v) + dot(v, q) * cross(p, u))
 }
@@ -290,8 +290,6 @@ proof fn parallel_measures_are_equal(
   area_is_a_product(corners, outline, direction, direction)
   area_is_a_product(corners, outline, direction, other)
   parallel_products_are_equal(across, aside, direction, other)
-  prove squared_width_across(outline, direction) == product_at(across, across, direction)
-  prove squared_width_across(outline, other) == product_at(across, across, other)
   parallel_products_are_equal(across, across, direction, other)
 }
 
@@ -309,9 +307,9 @@ proof fn half_turn_is_no_slimmer(outline: [Point], floor: Ratio, side: Ratio, di
   claim is_no_slimmer(outline, floor, side, direction.opposite())
 
   opposites.extent_ignores_sign(outline, direction)
-  opposites.extent_ignores_sign(outline, direction.left())
 }
 
+// A rectangle of least area is parallel to the end of its sector, where a jaw lies on an edge.
 pub proof fn shortest_side_is_at_an_edge(
   corners: [Point],
   outline: [Point],
@@ -339,6 +337,7 @@ pub proof fn shortest_side_is_at_an_edge(
       is_no_slimmer(outline, floor, side, edge_at(corners, at).opposite())
         and is_no_slimmer(outline, floor, side, edge_at(corners, at).right())
     } by {
+      // Each of these directions is the opposite of one that's given.
       half_turn_is_no_slimmer(outline, floor, side, edge_at(corners, at))
       half_turn_is_no_slimmer(outline, floor, side, edge_at(corners, at).left())
     }
@@ -346,13 +345,6 @@ pub proof fn shortest_side_is_at_an_edge(
     prove is_no_slimmer(outline, floor, side, flush)
     least_area_is_at_an_edge(corners, outline, floor, direction)
     parallel_measures_are_equal(corners, outline, direction, flush)
-    prove flush.is_direction()
     prove dot(flush, flush) > 0 and dot(direction, direction) > 0
-    plane.ratios_are_ordered(area_along(outline, flush), area_along(outline, direction), floor)
-    plane.ratios_are_ordered(
-      side,
-      squared_width_across(outline, flush),
-      squared_width_across(outline, direction),
-    )
   }
 }

@@ -56,16 +56,13 @@ proof fn rectangles_are_ordered(a: Grip, b: Grip, c: Grip) {
   claim is_no_larger(a, c)
 
   edge_has_a_length(a)
-  edge_has_a_length(b)
-  edge_has_a_length(c)
   plane.ratios_are_ordered(a.exact_area(), b.exact_area(), c.exact_area())
   if c.exact_area().is_at_most(a.exact_area()) {
-    plane.ratios_are_ordered(b.exact_area(), c.exact_area(), a.exact_area())
-    plane.ratios_are_ordered(c.exact_area(), a.exact_area(), b.exact_area())
     plane.ratios_are_ordered(a.exact_short_side(), b.exact_short_side(), c.exact_short_side())
   }
 }
 
+// Of the grips that have it, this one also has the shortest side.
 spec fn has_least_area(best: Grip, grips: [Grip]) -> Bool {
   every grip in grips { is_no_larger(best, grip) }
 }
@@ -76,7 +73,6 @@ proof fn lesser_of_two(best: Grip, next: Grip, grips: [Grip]) {
   claim if is_no_larger(next, best) { has_least_area(next, grips + [next]) }
 
   if is_no_larger(next, best) {
-    prove is_no_larger(next, next)
     prove every grip in grips { is_no_larger(next, grip) } by {
       rectangles_are_ordered(next, best, grip)
     }
@@ -111,13 +107,11 @@ proof fn rectangle_has_an_area(corners: [Point], outline: [Point], grip: Grip, a
 
   (forward, upward) = (grip.heading(), grip.heading().left())
   before = corners[hull.previous(corners, at)]
-  prove outline.has(before) and plane.side(before, grip.from, grip.to) > 0
   prove plane.leads(upward, grip.top, before)
   prove plane.dot(upward, plane.arrow(grip.from, grip.top))
     == plane.side(before, grip.from, grip.to)
       + plane.reach(upward, grip.top)
       - plane.reach(upward, before)
-  prove plane.dot(upward, plane.arrow(grip.from, grip.top)) > 0
   edge_has_a_length(grip)
   prove plane.dot(forward, plane.arrow(grip.back, grip.front))
     == plane.dot(forward, forward)
@@ -125,7 +119,6 @@ proof fn rectangle_has_an_area(corners: [Point], outline: [Point], grip: Grip, a
       - plane.reach(forward, grip.to)
       + plane.reach(forward.opposite(), grip.back)
       - plane.reach(forward.opposite(), grip.from)
-  prove plane.dot(forward, plane.arrow(grip.back, grip.front)) > 0
 }
 
 proof fn larger_grip_is_no_slimmer(best: Grip, grip: Grip, outline: [Point]) {
@@ -144,7 +137,6 @@ proof fn larger_grip_is_no_slimmer(best: Grip, grip: Grip, outline: [Point]) {
   angles.quarter_turn_keeps_area(outline, grip.heading())
   edge_has_a_length(best)
   if grip.exact_area().is_at_most(best.exact_area()) {
-    prove grip.exact_short_side().is_at_most(grip.exact_long_side())
     plane.ratios_are_ordered(
       best.exact_short_side(),
       grip.exact_short_side(),
@@ -164,7 +156,6 @@ proof fn least_grip_is_slimmest(corners: [Point], outline: [Point], grips: [Grip
     rectangle_has_an_area(corners, outline, grips[at], at)
   }
 
-  prove floor.over > 0
   prove every at in 0..corners.size {
     floor.is_at_most(area_along(outline, sectors.edge_at(corners, at)))
       and angles.is_no_slimmer(outline, floor, side, sectors.edge_at(corners, at))

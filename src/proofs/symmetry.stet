@@ -50,7 +50,6 @@ pub proof fn moving_changes_no_measure(motion: Motion, before: [Point], after: [
   claim (measure(before) is none) == (measure(after) is none)
   claim if measure(before) is some(a) and measure(after) is some(b) { have_same_values(a, b) }
 
-  inverse_moves_back(motion, before, after)
   flat_outline_stays_flat(motion, before, after)
   flat_outline_stays_flat(inverse(motion), after, before)
   if measure(before) is some(a) and measure(after) is some(b) {
@@ -97,6 +96,8 @@ proof fn true_measures_agree(
   inverse_moves_back(motion, before, after)
   moved_measures_are_as_good(motion, before, after, a, b)
   moved_measures_are_as_good(inverse(motion), after, before, b, a)
+
+  // With the areas equal, neither short side can be shorter than the other.
   moved_rectangle_is_as_slim(motion, before, after, a.smallest, b.smallest)
   moved_rectangle_is_as_slim(inverse(motion), after, before, b.smallest, a.smallest)
   long_sides_agree(a.smallest, b.smallest)
@@ -268,12 +269,9 @@ proof fn quotients_agree(
   claim long.equals(long_b)
 
   factor = short.over * area_b.under
-  prove factor > 0 and factor == short_b.over * area.under
   prove long.over * area_b.under * factor == square(area.over * area_b.under)
   prove long_b.over * area.under * factor == square(area_b.over * area.under)
-  prove area.over * area_b.under == area_b.over * area.under
   angles.scaling_keeps_order(long.over * area_b.under, long_b.over * area.under, factor)
-  angles.scaling_keeps_order(long_b.over * area.under, long.over * area_b.under, factor)
 }
 
 proof fn line_moves(motion: Motion, a: Point, b: Point, c: Point, after: [Point]) {
@@ -284,7 +282,6 @@ proof fn line_moves(motion: Motion, a: Point, b: Point, c: Point, after: [Point]
   claim side(a, b, c) == 0
 
   (p, q, r) = (image(motion, a, after), image(motion, b, after), image(motion, c, after))
-  prove arrow(p, q) == motion.turn(arrow(a, b)) and arrow(p, r) == motion.turn(arrow(a, c))
   prove side(p, q, r) == side(a, b, c) or side(p, q, r) == -side(a, b, c)
 }
 
