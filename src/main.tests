@@ -66,6 +66,15 @@ test "a part is laid by its narrowest width, even if its rectangle would stick o
   })
 }
 
+test "it's the width that leaves nothing to spare, and not the rectangle" with scenarios {
+  (listed, said) = each(("57.6", "s (57.6 wide), with nothing to spare"), ("60", "s (60 wide)"))
+  with_tool(() => {
+    lines =
+      run_command("", input: "strip s {listed}\npart p 0,0 60,0 60,27 16,60 0,60").stdout.lines()
+    expect lines[3].starts_with("  rectangle  60 by 60,") and lines[4] == "  strip      {said}"
+  })
+}
+
 // Runs the outlines as one job, with strips that barely hold or barely miss each of them, and
 // checks every figure, corner, strip and turn that's printed.
 fn audit_job(outlines: [List<Point>], edit rng: random.Rng) {
@@ -79,11 +88,19 @@ fn audit_job(outlines: [List<Point>], edit rng: random.Rng) {
 
   rng.shuffle(edit stock)
   for (name, width) in stock { lines.push("strip {name} {width}") }
-  for at, outline in reverse parts { lines.push("part p{at} {written(outline)}") }
+
+  // The parts keep their order, and go anywhere among the strips.
+  var position = 0
+  for at, outline in parts {
+    position += rng.below(lines.size - position + 1)
+    lines.insert(position, "part p{at} {written(outline)}")
+    position += 1
+  }
+
   ran = run_command("", input: lines.join("\n"))
   expect ran.exit_code == if ran.stdout.contains("no listed strip") { 1 } else { 0 }
 
-  reports = ran.stdout.split_text("\n\n").filter(report => not report.is_empty()).reversed()
+  reports = ran.stdout.split_text("\n\n").filter(report => not report.is_empty())
   expect reports.size == parts.size
   for at, outline in parts { audit.check(reports[at], "p{at}", outline, stock) }
 }
