@@ -23,7 +23,7 @@
 3. The measures are the true ones: at no angle is the part narrower, or its rectangle smaller, and no
    two of its corners are farther apart than its span.
 4. The corners named beside a measure are the part's own, and they give that measure.
-5. Shifting or mirroring a part never changes its measurements.
+5. Shifting or mirroring a part never changes its measurements, or its strip.
 6. A mistake in the input is reported with its line, and no part of that job gets an answer.
 
 ## Other rules
@@ -33,3 +33,6 @@
 - Any other tie between corners goes to the first edge of the hull, counting counterclockwise from
   its leftmost corner (the lowest, if there are two). So a mirrored part may name other corners.
 - Of strips with the same width, the one that's listed first is chosen.
+- If a job has several mistakes, only one is reported: the first line that can't be read, or if all
+  can, the first part with no area.
+- A line ends at LF or CR LF. A CR alone counts as a space, so it doesn't end a comment.

@@ -48,21 +48,38 @@ which is any word with a comma and otherwise only digits, signs, points and pare
 These hold for every job, once it has been read, and for the exact values, before they're written
 out. "Any angle" means every direction that two whole numbers of any size can give.
 
-- No corner sticks out of the chosen strip, when the named edge lies along its side.
-- If a listed strip holds a part at any angle, the part gets a listed strip that's no wider.
+- No corner sticks out of the chosen strip, when the edge that gives the width lies along its side.
+- If a listed strip holds a part at any angle, the part gets a listed strip that's no wider. Of
+  strips with one width, it gets the first.
 - The width is the least at any angle, the span is the greatest distance between two corners, and no
-  enclosing rectangle at any angle has less area. The corners found are the part's own, and give
-  those measures.
-- Shifting a part, or mirroring it in an axis or a diagonal, changes neither its width, its span nor
-  its rectangle's area.
-- A part is refused as having no area if, and only if, its corners all lie on one line.
+  enclosing rectangle at any angle has less area, or the same area and a shorter side. The corners
+  found are the part's own, and give those measures.
+- Shifting a part, or mirroring it in an axis or a diagonal, changes none of its width, its span, its
+  rectangle's area and sides, its strip, or whether it has an area.
+- A job is refused for a part with no area if, and only if, some part's corners all lie on one line.
 - Measuring a part always ends, and can't overflow or crash, given enough memory and stack.
 
-src/plan.stet and src/proofs/symmetry.stet state the main claims, in the terms of src/plane.stet.
+src/plan.stet and src/proofs/symmetry.stet state those claims, in the terms of src/plane.stet.
+
+Less is proved of the code around them:
+
+- A word is read as a corner, or as a decimal, only if it is one, and then with its exact value.
+- The turn that's worked out for an edge, as a slope and a direction, makes that edge level.
+- No report is begun unless the whole job was read and measured with no mistake found, and then one
+  always is. The exit code is then 3 if writing it failed, and otherwise 1 if any part has no strip,
+  and 0 if all have one. It's 2 if the job couldn't be read, or a mistake was found in it.
 
 ## What's only tested
 
-- Reading the job, writing the report, rounding, the angle of the turn, and the exit codes.
-- How ties are broken, and so that the rectangle's two sides survive shifting and mirroring too.
-- Speed. An outline of n corners takes time in proportion to n log n, and two million take about a
-  second. Each part is compared with each strip.
+- The rest of reading: splitting lines and words, names, comments, refusing a width of 0, and
+  counting lines. So it's only tested that every mistake is found, and reported with its own line.
+- The report's text: that each part gets its own block, which corners and figures go where, their
+  rounding, "nothing to spare", and the turn in degrees. src/audit.tests reads all of that back from
+  the printed report, turns the drawn part by the printed angle, and compares it with a search of
+  every pair of corners. It's run on parts from 3 units across to the whole grid.
+- The exit code for a wrong command line.
+- Which corners are named when several give the same measure, on a few examples.
+- Speed. An outline of n corners takes time in proportion to n log n. The tests run 200,000 corners,
+  and by hand two million took about a second. Each part is compared with each strip.
+
+Outside of measuring, an index or a sum that the compiler couldn't prove safe is checked at run time.
