@@ -201,6 +201,16 @@ test "after a mistake, no part gets an answer" with scenarios {
   })
 }
 
+test "a plate whose first corner runs into its name gets no strip" with scenarios {
+  // The space is missing, or is a no-break space, or there's no name and the minus is typeset.
+  start = each("plate0,0", "plate\u{a0}0,0", "\u{2212}1,0")
+  with_tool(() => {
+    ran = run_command("", input: "strip narrow 24\nstrip wide 30\npart {start} 40,0 40,30 0,30")
+    expect ran.stdout == "" and ran.exit_code == 2
+    expect ran.stderr.starts_with("calipers: line 3: expected the part's name")
+  })
+}
+
 // A line for each kind of mistake, and what's said about it.
 const mistakes: List<(Text, Text)> = [
   ("prat q 0,0 1,0 0,1", "expected 'strip' or 'part', but found 'prat'"),
