@@ -68,15 +68,35 @@ fn Reader.add_entry(edit self, line: [u8]) {
       @job.strips.push(Strip { name, width: parse_width(width), listed_width: width })
     }
     ["strip", ..] => fail Problem.incomplete_strip
-    ["part", name, _, _, _, ..] => {
-      if looks_like_corner(name) { fail Problem.missing_name(name) }
-      register(edit @part_names, name)
-      outline = words[2..comment_start].map(word => parse_corner(word))
-      @job.parts.push(Part { name, outline, line_number: @line_number })
-    }
-    ["part", ..] => fail Problem.incomplete_part
+    ["part", ..] =>
+      @job.parts.push(parse_part(words[1..comment_start], @line_number, edit @part_names))
     [keyword, ..] => fail Problem.unknown_keyword(keyword)
   }
+}
+
+// Takes the words that follow `part`.
+fn parse_part(words: [Str], line_number: Int, edit names: Set<Text>) -> Part {
+  // No corner is lost, since a part that lacked one could get a strip that it sticks out of. Any
+  // word with a comma may have been meant as one.
+  claim if succeeds {
+    every word in words {
+      if word.has(',') {
+        any point in result.outline { spells(word, point) }
+      }
+    }
+  }
+
+  // And none is made up.
+  claim if succeeds {
+    every point in result.outline {
+      any word in words { spells(word, point) }
+    }
+  }
+
+  [name, _, _, _, ..] = words else fail Problem.incomplete_part
+  if looks_like_corner(name) { fail Problem.missing_name(name) }
+  register(edit names, name)
+  Part { name, outline: words[1..].map(word => parse_corner(word)), line_number }
 }
 
 // If such a word could be a name, a part that had none would lose its first corner. That corner may
@@ -104,12 +124,14 @@ spec fn is_coordinate(text: [u8]) -> Bool {
   parsed_int(text) is some(number) and number.abs() <= 1_000_000_000_000_000_000
 }
 
+spec fn spells(word: Str, point: Point) -> Bool {
+  word.cut(',') is (x, some(y)) and parsed_int(x) == point.x and parsed_int(y) == point.y
+}
+
 fn parse_point(word: Str) -> Point? {
   claim (result is not none)
     == (word.cut(',') is (x, some(y)) and is_coordinate(x) and is_coordinate(y))
-  claim if result is some(point) {
-    word.cut(',') is (x, some(y)) and parsed_int(x) == point.x and parsed_int(y) == point.y
-  }
+  claim if result is some(point) { spells(word, point) }
 
   (x, y) = word.cut(',')
   Point { x: try parse_coordinate(x), y: try parse_coordinate(try y) }
