@@ -10,10 +10,10 @@
   a decimal width such as 12.7, which is read exactly.
 - **Do strips have a length, or does a cut need clearance?** The spec names neither. A strip is as
   long as it needs to be, and a part may touch both of its sides.
-- **May a part's name have a comma?** One that looks like a corner is refused, since the name was
-  probably left out. Others, such as `M3,5`, are allowed. So a missing space, as in
-  `part plate0,0 40,0 40,30 0,30`, still costs a part its first corner. Refusing every comma would
-  catch that, and would stop jobs that use such names.
+- **May a part's name have a comma?** It's refused, since a name such as `M3,5` can't be told from
+  one that has run into its first corner, as in `part plate0,0 40,0 40,30 0,30`. Allowing it safely
+  would take a mark around or after the name. So would catching a line that has no name and also no
+  comma in its first corner: `part 0.0 40,0 40,30 0,30` is a triangle named `0.0`.
 
 ## Rules that must always hold
 

@@ -25,8 +25,8 @@ With no file, or with `-`, it reads standard input:
 | `part NAME X,Y X,Y X,Y ...` | An outline's corners, in any order and not all on one line. They're whole numbers from -10^18 to 10^18. |
 
 Lines come in any order, and all use one unit. A word that begins with `#` starts a comment. A name
-is one word, and no two strips, or two parts, may share one. A part's name can't look like a corner,
-which is any word with a comma and otherwise only digits, signs, points and parentheses.
+is one word, and no two strips, or two parts, may share one. A part's name can't have a comma, so
+that a corner is never taken for the name.
 
 ## The report
 
@@ -64,6 +64,8 @@ src/plan.stet and src/proofs/symmetry.stet state those claims, in the terms of s
 Less is proved of the code around them:
 
 - A word is read as a corner, or as a decimal, only if it is one, and then with its exact value.
+- When a part's words are accepted, each one that has a comma is among its corners, and it has no
+  others.
 - The turn that's worked out for an edge, as a slope and a direction, makes that edge level.
 - No report is begun unless the whole job was read and measured with no mistake found, and then one
   always is. The exit code is then 3 if writing it failed, and otherwise 1 if any part has no strip,

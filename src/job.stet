@@ -33,7 +33,7 @@ fn describe(problem: Problem) -> Text {
     :unknown_keyword(word) => "expected 'strip' or 'part', but found '{word}'"
     :incomplete_strip => "expected 'strip NAME WIDTH'"
     :incomplete_part => "expected 'part NAME X,Y X,Y X,Y ...', with at least three corners"
-    :missing_name(word) => "expected the part's name, but found '{word}', which looks like a corner"
+    :missing_name(word) => "expected the part's name, which can't have a comma, but found '{word}'"
     :unprintable_name => "the name has a control character"
     :repeated_name(name) => "'{name}' is already listed"
     :bad_width(word) => "expected a width above 0, such as 25 or 12.7, but found '{word}'"
@@ -94,15 +94,9 @@ fn parse_part(words: [Str], line_number: Int, edit names: Set<Text>) -> Part {
   }
 
   [name, _, _, _, ..] = words else fail Problem.incomplete_part
-  if looks_like_corner(name) { fail Problem.missing_name(name) }
+  if name.has(',') { fail Problem.missing_name(name) }
   register(edit names, name)
   Part { name, outline: words[1..].map(word => parse_corner(word)), line_number }
-}
-
-// If such a word could be a name, a part that had none would lose its first corner. That corner may
-// have a mistake of its own, so this takes in more than `parse_point` does.
-fn looks_like_corner(word: Str) -> Bool {
-  word.has(',') and word.bytes.all(byte => byte is '0'..='9' | ',' | '.' | '+' | '-' | '(' | ')')
 }
 
 // The report tells strips and parts apart only by their names.

@@ -46,9 +46,15 @@ test "no outline is read without a name" (first: [Point; 4], more: List<Point>) 
   expect_refused("part {written(first + more)}", problem)
 }
 
-test "a name may be a number, or have a comma" {
-  name = each("7", "-1.5", "10-20", "(2)", "left,top", "M3,5", "ø4,5")
+test "a name may be a number" {
+  name = each("7", "-1.5", "10-20", "(2)", "M3.5", "ø4")
   expect parse("part {name} 0,0 1,0 0,1").parts.map(part => part.name) == [name]
+}
+
+test "a strip's name may have a comma, but a part's may not" {
+  name = each("left,top", "M3,5", "ø4,5")
+  expect parse("strip {name} 1").strips.map(strip => strip.name) == [name]
+  expect_refused("part {name} 0,0 1,0 0,1", :missing_name(name))
 }
 
 test "a name is printable, and listed once" {

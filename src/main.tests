@@ -194,7 +194,7 @@ test "after a mistake, no part gets an answer" with scenarios {
     expect run_command("", input: "{shop}strip thin 4")
       == refusal("line 6: 'thin' is already listed")
     expect run_command("", input: "{shop}part 0,0 40,0 40,30 0,30")
-      == refusal("line 6: expected the part's name, but found '0,0', which looks like a corner")
+      == refusal("line 6: expected the part's name, which can't have a comma, but found '0,0'")
     expect run_command("", input: "{shop}part hook 0,0 1,0 0,1")
       == refusal("line 6: 'hook' is already listed")
     expect run_command("missing") == refusal("\"missing\": no such file or folder")
@@ -218,7 +218,7 @@ const mistakes: List<(Text, Text)> = [
   ("strip t 2,5", "expected a width above 0, such as 25 or 12.7, but found '2,5'"),
   ("strip t\u{7} 1", "the name has a control character"),
   ("part q 0,0 1,0", "expected 'part NAME X,Y X,Y X,Y ...', with at least three corners"),
-  ("part 0,0 4,0 4,3 0,3", "expected the part's name, but found '0,0', which looks like a corner"),
+  ("part 0,0 4,0 4,3 0,3", "expected the part's name, which can't have a comma, but found '0,0'"),
   ("part q 0,0 4,0 0,3 4", "expected X,Y in whole numbers from -10^18 to 10^18, but found '4'"),
   ("part q 0,0 2,1 4,2", "'q' has no area, since its corners all lie on one line"),
 ]
