@@ -211,6 +211,19 @@ test "a plate whose first corner runs into its name gets no strip" with scenario
   })
 }
 
+test "a comment doesn't hide the lines that follow a lone CR" with scenarios {
+  (input, line) = each(
+    ("# A job.\rstrip s 24\rpart plate 0,0 40,0 40,30 0,30\r", 1),
+    ("part wedge 0,0 40,0 0,30\nstrip wide 40  # Steel.\rstrip narrow 24\n", 2),
+  )
+
+  with_tool(() => {
+    ran = run_command("", input: input)
+    expect ran.exit_code == 2 and ran.stdout == ""
+    expect ran.stderr.starts_with("calipers: line {line}: ")
+  })
+}
+
 // A line for each kind of mistake, and what's said about it.
 const mistakes: List<(Text, Text)> = [
   ("prat q 0,0 1,0 0,1", "expected 'strip' or 'part', but found 'prat'"),
