@@ -82,3 +82,40 @@ test "a corner is two whole numbers in range" {
     expect_refused("part q {corners.join(" ")}", :bad_corner(word))
   }
 }
+
+// All that an editor may show as the end of a line, by Unicode's rules.
+table Ending          | written: Str {
+  lf                  | "\n"
+  cr_lf               | "\r\n"
+  cr                  | "\r"
+  vertical_tab        | "\u{b}"
+  form_feed           | "\u{c}"
+  next_line           | "\u{85}"
+  line_separator      | "\u{2028}"
+  paragraph_separator | "\u{2029}"
+}
+
+type Entry = blank | strip | part
+data Row { entry: Entry, has_comment: Bool, ending: Ending }
+
+fn Row.written(self, name: Str) -> Text {
+  entry = match @entry {
+    :blank => ""
+    :strip => "strip {name} 1"
+    :part => "part {name} 0,0 1,0 0,1"
+  }
+
+  "{entry}{if @has_comment { " # A note." } else { "" }}{@ending.written}"
+}
+
+test "a job that's accepted has every strip and part that its writer sees" (rows: List<Row>) {
+  var text = ""
+  for at, row in rows { text.add(row.written("n{at}")) }
+  job = parse(text) catch _ {
+    expect rows.any(row => row.ending is not :lf | :cr_lf)
+    return
+  }
+
+  expect job.strips.size == rows.count(row => row.entry is :strip)
+  expect job.parts.size == rows.count(row => row.entry is :part)
+}
