@@ -35,4 +35,6 @@
 - Of strips with the same width, the one that's listed first is chosen.
 - If a job has several mistakes, only one is reported: the first line that can't be read, or if all
   can, the first part with no area.
-- A line ends at LF or CR LF. A CR alone counts as a space, so it doesn't end a comment.
+- A line ends at LF or CR LF, and a CR between words counts as a space. A comment that has more text
+  after a lone CR, or after another of Unicode's line breaks, is a mistake, since it could hide a
+  strip or a part.

@@ -2,6 +2,7 @@
 //
 //     strip narrow 12.7
 //     part wedge 0,0 40,0 0,30  # A comment.
+import unicode
 import ./fraction { Fraction }
 import ./geometry { Coordinate, Point }
 import ./stock { Strip }
@@ -11,6 +12,7 @@ pub data Job { strips: List<Strip> = [], parts: List<Part> = [] }
 
 pub type Problem =
   | not_utf8
+  | break_in_comment
   | unknown_keyword(Text)
   | incomplete_strip
   | incomplete_part
@@ -30,6 +32,7 @@ pub Mistake is Shown {
 fn describe(problem: Problem) -> Text {
   match problem {
     :not_utf8 => "the text isn't UTF-8"
+    :break_in_comment => "a comment runs on past a line break that isn't LF or CR LF"
     :unknown_keyword(word) => "expected 'strip' or 'part', but found '{word}'"
     :incomplete_strip => "expected 'strip NAME WIDTH'"
     :incomplete_part => "expected 'part NAME X,Y X,Y X,Y ...', with at least three corners"
@@ -59,19 +62,34 @@ pub fn Reader.add_line(edit self, line: [u8]) {
 
 fn Reader.add_entry(edit self, line: [u8]) {
   text = line.utf8() else fail Problem.not_utf8
-  words = text.words().list()
-  comment_start = words.find_where(word => word.starts_with("#")) else words.size
-  match words[..comment_start] {
+  words = without_comment(text).words().list()
+  match words {
     [] => {}
     ["strip", name, width] => {
       register(edit @strip_names, name)
       @job.strips.push(Strip { name, width: parse_width(width), listed_width: width })
     }
     ["strip", ..] => fail Problem.incomplete_strip
-    ["part", ..] =>
-      @job.parts.push(parse_part(words[1..comment_start], @line_number, edit @part_names))
+    ["part", ..] => @job.parts.push(parse_part(words[1..], @line_number, edit @part_names))
     [keyword, ..] => fail Problem.unknown_keyword(keyword)
   }
+}
+
+// An editor may or may not start a new line at a break such as a lone CR, so there's no telling
+// whether the text after one was meant as part of the comment.
+fn without_comment(line: Str) -> Str {
+  for at, byte in line.bytes {
+    if byte == '#' and (at == 0 or line[at - 1].is_space()) {
+      if unicode.trim(line[at..]).chars.any(is_line_break) { fail Problem.break_in_comment }
+      return line[..at]
+    }
+  }
+
+  line
+}
+
+fn is_line_break(char: Char) -> Bool {
+  char is '\r' | '\u{b}' | '\u{c}' | '\u{85}' | '\u{2028}' | '\u{2029}'
 }
 
 // Takes the words that follow `part`.

@@ -14,6 +14,12 @@ test "strips and parts come in any order, among comments and blank lines" {
   expect job.strips[0].width.compare(Fraction.product_over(12, 1, 5)) == 0
 }
 
+test "a stray CR is harmless between words, or at either end of a line" {
+  job = parse("# A job.\r\r\n\rpart a 0,0\r 4,0\r 0,3\r# Pasted.\r \r\n")
+  expect job.parts
+    == [Part { name: "a", outline: points([(0, 0), (4, 0), (0, 3)]), line_number: 2 }]
+}
+
 test "any outline reads back" (first: [Point; 3], more: List<Point>) {
   outline = first + more
   expect parse("part a {written(outline)}").parts == [Part { name: "a", outline, line_number: 1 }]

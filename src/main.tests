@@ -227,6 +227,7 @@ test "a comment doesn't hide the lines that follow a lone CR" with scenarios {
 // A line for each kind of mistake, and what's said about it.
 const mistakes: List<(Text, Text)> = [
   ("prat q 0,0 1,0 0,1", "expected 'strip' or 'part', but found 'prat'"),
+  ("# A note.\rstrip t 1", "a comment runs on past a line break that isn't LF or CR LF"),
   ("strip 25", "expected 'strip NAME WIDTH'"),
   ("strip t 2,5", "expected a width above 0, such as 25 or 12.7, but found '2,5'"),
   ("strip t\u{7} 1", "the name has a control character"),
