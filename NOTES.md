@@ -14,6 +14,11 @@
   one that has run into its first corner, as in `part plate0,0 40,0 40,30 0,30`. Allowing it safely
   would take a mark around or after the name. So would catching a line that has no name and also no
   comma in its first corner: `part 0.0 40,0 40,30 0,30` is a triangle named `0.0`.
+- **Should a job with no parts be a mistake?** It prints nothing and exits with 0, even if the input
+  is empty. A job has no end mark either, so one that was cut short is measured as far as it goes,
+  and its last part may have lost corners.
+- **Are names that only look alike the same name?** They're compared byte by byte, so two parts may
+  both be shown as `café`, or differ only by an invisible character. Refusing those is the other way.
 
 ## Rules that must always hold
 

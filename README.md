@@ -42,6 +42,7 @@ that a corner is never taken for the name.
 | 1 | Some part fits no strip. All the parts are still reported. |
 | 2 | The job can't be read or has a mistake, or the command line is wrong. No part is reported. |
 | 3 | The report couldn't be written in full. |
+| 141 | The report's reader stopped early, as `head` does. |
 
 ## What's proved
 
@@ -64,22 +65,24 @@ src/plan.stet and src/proofs/symmetry.stet state those claims, in the terms of s
 Less is proved of the code around them:
 
 - A word is read as a corner, or as a decimal, only if it is one, and then with its exact value.
-- When a part's words are accepted, each one that has a comma is among its corners, and it has no
-  others.
+- Once a part's line has been split into words, no corner is lost or made up: every word with a
+  comma becomes a corner, or else the line is refused.
 - The turn that's worked out for an edge, as a slope and a direction, makes that edge level.
 - No report is begun unless the whole job was read and measured with no mistake found, and then one
   always is. The exit code is then 3 if writing it failed, and otherwise 1 if any part has no strip,
-  and 0 if all have one. It's 2 if the job couldn't be read, or a mistake was found in it.
+  and 0 if all have one. It's 2 if the job couldn't be read, or a mistake was found in it. A closed
+  pipe ends the program before it can choose a code.
 
 ## What's only tested
 
-- The rest of reading: splitting lines and words, names, comments, refusing a width of 0, and
-  counting lines. So it's only tested that every mistake is found, and reported with its own line.
+- The rest of reading: splitting lines and words, names, comments, refusing a width of 0, putting
+  each strip and part in the job, and counting lines. So it's only tested that every mistake is
+  found, and reported with its own line.
 - The report's text: that each part gets its own block, which corners and figures go where, their
   rounding, "nothing to spare", and the turn in degrees. src/audit.tests reads all of that back from
   the printed report, turns the drawn part by the printed angle, and compares it with a search of
   every pair of corners. It's run on parts from 3 units across to the whole grid.
-- The exit code for a wrong command line.
+- The exit codes for a wrong command line and a closed pipe.
 - Which corners are named when several give the same measure, on a few examples.
 - Speed. An outline of n corners takes time in proportion to n log n. The tests run 200,000 corners,
   and by hand two million took about a second. Each part is compared with each strip.
