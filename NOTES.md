@@ -2,44 +2,41 @@
 
 ## Open questions
 
-- **How large can a coordinate be?** The spec gives no range. Coordinates from -10^18 to 10^18 are
-  measured, since their products fit 128 bits, and any other is refused.
-- **Is an outline with no area a part?** If all its corners lie on one line, it's taken for a mistake
-  in the drawing and refused, and isn't given a width of 0.
-- **Are strips' widths whole numbers too?** The spec says that only of outlines, so a strip may have
-  a decimal width such as 12.7, which is read exactly.
-- **Do strips have a length, or does a cut need clearance?** The spec names neither. A strip is as
-  long as it needs to be, and a part may touch both of its sides.
-- **May a part's name have a comma?** It's refused, since a name such as `M3,5` can't be told from
-  one that has run into its first corner, as in `part plate0,0 40,0 40,30 0,30`. Allowing it safely
-  would take a mark around or after the name. So would catching a line that has no name and also no
-  comma in its first corner: `part 0.0 40,0 40,30 0,30` is a triangle named `0.0`.
-- **Should a job with no parts be a mistake?** It prints nothing and exits with 0, even if the input
-  is empty. A job has no end mark either, so one that was cut short is measured as far as it goes,
-  and its last part may have lost corners.
-- **Are names that only look alike the same name?** They're compared byte by byte, so two parts may
-  both be shown as `café`, or differ only by an invisible character. Refusing those is the other way.
+- **Should a part be tilted to fit a short bar?** No other angle is tried, as the owner asked, so a
+  part can be turned away from a wide, short bar that would hold it crosswise.
+- **May a refusal's wording change?** Old jobs are to print the same. That's taken to mean their
+  reports: the messages for an unknown keyword and a malformed `strip` line now give the new forms.
 
 ## Rules that must always hold
 
-1. A part is never given a strip that it sticks out of, when it's laid as the report says.
-2. Each part gets the narrowest listed strip that holds it, even with nothing to spare. It's turned
-   away only if no listed strip holds it at any angle.
+1. A part is never given a strip that it sticks out of, and never enters a margin or a gap, when
+   it's laid as the report says.
+2. Each part gets the narrowest listed strip that holds it, even with nothing to spare. A strip is
+   passed over only if, inside its margins, it's too narrow at every angle or shorter than the blank.
 3. The measures are the true ones: at no angle is the part narrower, or its rectangle smaller, and no
    two of its corners are farther apart than its span.
 4. The corners named beside a measure are the part's own, and they give that measure.
-5. Shifting or mirroring a part never changes its measurements, or its strip.
+5. Shifting or mirroring a part never changes its measurements, its blank, its strip or the order.
 6. A mistake in the input is reported with its line, and no part of that job gets an answer.
+7. Every copy of a part that has a strip is ordered exactly once, on that strip.
+8. No bar is overfilled, and no coil is ordered short.
 
 ## Other rules
 
 - Of several rectangles with the least area, the one with the shortest side is reported, so that
   mirroring a part can't change the sides.
+- Of several edges with the least width, `width` and `turn` name the one that makes the part shortest
+  along the strip, compared before rounding.
 - Any other tie between corners goes to the first edge of the hull, counting counterclockwise from
   its leftmost corner (the lowest, if there are two). So a mirrored part may name other corners.
 - Of strips with the same width, the one that's listed first is chosen.
-- If a job has several mistakes, only one is reported: the first line that can't be read, or if all
-  can, the first part with no area.
+- If a job has several mistakes, only one is reported: the first line that can't be read, or else
+  the first count that names no listed part, or else the first part with no area.
+- A second margin, gap or count for one name is a line that can't be read, even if it agrees with the
+  first, or no part has that name.
+- Decimal places are counted as written, so `gap 1.5000` is a mistake. A count may have leading
+  zeros, but no sign.
+- A strip is "wide enough" only if it has room for both margins too.
 - A line ends at LF or CR LF, and a CR between words counts as a space. A comment that has more text
   after a lone CR, or after another of Unicode's line breaks, is a mistake, since it could hide a
   strip or a part.
