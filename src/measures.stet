@@ -25,7 +25,7 @@ fn Span.squared(self) -> i128 {
 }
 
 pub data Measures {
-  narrowest: Grip,  // Its height is the part's width.
+  narrowest: Grip,  // Its height is the part's width, and its length lies along the strip.
   longest: Span,
   smallest: Grip,  // Its jaws are the sides of the rectangle of least area.
 }
@@ -123,10 +123,19 @@ fn narrowest(grips: [Grip]) -> Grip {
 
     proof lower_of_two(best, grip, grips[..at])
     prove grips[..at + 1] == grips[..at] + [grip]
-    if grip.squared_height().compare(best.squared_height()) < 0 { best = grip }
+    if is_lower(grip, best) { best = grip }
   }
 
   best
+}
+
+// Edges that give one width may give different lengths. If the order of the edges broke that tie,
+// mirroring a part would change how much stock it takes.
+fn is_lower(grip: Grip, other: Grip) -> Bool {
+  claim if result { is_no_higher(grip, other) } else { is_no_higher(other, grip) }
+
+  order = grip.squared_height().compare(other.squared_height())
+  order < 0 or (order == 0 and grip.squared_length().compare(other.squared_length()) < 0)
 }
 
 // One end of the longest span starts an edge, and the other is the top of that edge's grip.

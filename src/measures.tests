@@ -4,7 +4,14 @@ import ./samples { Sketch, drawn, points }
 
 fn values(found: Measures) -> List<Fraction> {
   (short, long) = squared_sides(found.smallest)
-  [found.squared_width(), found.longest.squared_length(), found.smallest.area(), short, long]
+  [
+    found.squared_width(),
+    found.longest.squared_length(),
+    found.smallest.area(),
+    short,
+    long,
+    found.narrowest.squared_length(),
+  ]
 }
 
 fn equals(found: Fraction, expected: model.Ratio) -> Bool {
@@ -22,6 +29,7 @@ fn expect_as_model(sketch: Sketch) {
   expect equals(found[1], expected.span)
   expect equals(found[2], expected.area)
   expect equals(found[3], expected.short_side)
+  expect equals(found[5], expected.length)
 }
 
 test "the measures match the model" (sketch: Sketch) { expect_as_model(sketch) }
@@ -65,6 +73,13 @@ test "mirroring keeps the sides when three rectangles tie for the least area" {
   flips_x = each(false, true)
   move = Move { flips_x, flips_y: each(false, true), swaps: each(false, true), dx: 0, dy: 0 }
   expect_unchanged(points([(0, 0), (6, 0), (2, 5)]), move)
+}
+
+test "of the edges that give the least width, the one that makes the part shortest is taken" {
+  side = each(40, -40)
+  found = measure(points([(0, 0), (side, 30), (side, 50), (0, 50)])) else panic("it has an area")
+  expect equals(found.squared_width(), model.Ratio { over: 40 * 40, under: 1 })
+  expect equals(found.narrowest.squared_length(), model.Ratio { over: 50 * 50, under: 1 })
 }
 
 test "the smallest rectangle needn't lie along the narrowest width" {

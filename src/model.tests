@@ -7,7 +7,7 @@ pub data Ratio { over: Int, under: Int }
 pub fn Ratio.is_below(self, other: Ratio) -> Bool { @over * other.under < other.over * @under }
 
 // Lengths are squared.
-pub data Answer { width: Ratio, span: Ratio, area: Ratio, short_side: Ratio }
+pub data Answer { width: Ratio, length: Ratio, span: Ratio, area: Ratio, short_side: Ratio }
 
 fn spread(sketch: Sketch, dx: Int, dy: Int) -> Int {
   shadows = sketch.map(((x, y)) => dx * x + dy * y).sorted()
@@ -19,7 +19,7 @@ fn spread(sketch: Sketch, dx: Int, dy: Int) -> Int {
 pub fn answer(sketch: Sketch) -> Answer? {
   if sketch.is_empty() { return none }
   huge = Ratio { over: 1_000_000, under: 1 }
-  var width = huge, area = huge, short_side = huge
+  var width = huge, length = huge, area = huge, short_side = huge
   for dx in -12..=12 {
     for dy in 0..=12 {
       under = dx * dx + dy * dy
@@ -27,7 +27,12 @@ pub fn answer(sketch: Sketch) -> Answer? {
       (along, across) = (spread(sketch, dx, dy), spread(sketch, -dy, dx))
       side = Ratio { over: across * across, under }
       rectangle = Ratio { over: along * across, under }
-      if side.is_below(width) { width = side }
+      other_side = Ratio { over: along * along, under }
+      if side.is_below(width) or (not width.is_below(side) and other_side.is_below(length)) {
+        width = side
+        length = other_side
+      }
+
       if rectangle.is_below(area) or (not area.is_below(rectangle) and side.is_below(short_side)) {
         area = rectangle
         short_side = side
@@ -43,5 +48,5 @@ pub fn answer(sketch: Sketch) -> Answer? {
     }
   }
 
-  Answer { width, span: Ratio { over: span, under: 1 }, area, short_side }
+  Answer { width, length, span: Ratio { over: span, under: 1 }, area, short_side }
 }

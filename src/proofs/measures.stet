@@ -1,26 +1,49 @@
 // The best of the grips is the best at any angle.
 part of measures
 
+// Orders grips by their heights, and then by their lengths.
+spec fn is_no_higher(grip: Grip, other: Grip) -> Bool {
+  grip.exact_squared_height().is_at_most(other.exact_squared_height())
+    and (not other.exact_squared_height().is_at_most(grip.exact_squared_height())
+      or grip.exact_squared_length().is_at_most(other.exact_squared_length()))
+}
+
 spec fn is_lowest(best: Grip, grips: [Grip]) -> Bool {
-  every grip in grips {
-    best.exact_squared_height().is_at_most(grip.exact_squared_height())
-  }
+  every grip in grips { is_no_higher(best, grip) }
 }
 
 proof fn edge_has_a_length(grip: Grip) { claim plane.dot(grip.heading(), grip.heading()) > 0 }
 
+proof fn heights_are_ordered(a: Grip, b: Grip, c: Grip) {
+  require is_no_higher(a, b), is_no_higher(b, c)
+  claim is_no_higher(a, c)
+
+  edge_has_a_length(a)
+  edge_has_a_length(b)
+  edge_has_a_length(c)
+  (low, middle, high) =
+    (a.exact_squared_height(), b.exact_squared_height(), c.exact_squared_height())
+  plane.ratios_are_ordered(low, middle, high)
+  if high.is_at_most(low) {
+    plane.ratios_are_ordered(middle, high, low)
+    plane.ratios_are_ordered(high, low, middle)
+    plane.ratios_are_ordered(
+      a.exact_squared_length(),
+      b.exact_squared_length(),
+      c.exact_squared_length(),
+    )
+  }
+}
+
 proof fn lower_of_two(best: Grip, next: Grip, grips: [Grip]) {
   require is_lowest(best, grips)
-  claim if best.exact_squared_height().is_at_most(next.exact_squared_height()) {
-    is_lowest(best, grips + [next])
-  } else {
-    is_lowest(next, grips + [next])
-  }
+  claim if is_no_higher(best, next) { is_lowest(best, grips + [next]) }
+  claim if is_no_higher(next, best) { is_lowest(next, grips + [next]) }
 
-  (new, had) = (next.exact_squared_height(), best.exact_squared_height())
-  if not had.is_at_most(new) {
-    prove new.is_at_most(had) and new.is_at_most(new)
-    prove every grip in grips { new.is_at_most(grip.exact_squared_height()) }
+  if is_no_higher(next, best) {
+    prove every grip in grips { is_no_higher(next, grip) } by {
+      heights_are_ordered(next, best, grip)
+    }
   }
 }
 
