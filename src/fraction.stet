@@ -25,13 +25,13 @@ spec fn is_digits(text: [u8]) -> Bool {
   text.size > 0 and every byte in text { '0' <= byte <= '9' }
 }
 
-spec fn is_decimal(text: [u8]) -> Bool {
+pub spec fn is_decimal(text: [u8]) -> Bool {
   (whole, after_point) = text.cut('.')
   is_digits(whole) and if after_point is some(places) { is_digits(places) } else { true }
 }
 
 // As 12.70 is 1270/100.
-spec fn decimal_value(text: [u8]) -> Ratio {
+pub spec fn decimal_value(text: [u8]) -> Ratio {
   (whole, after_point) = text.cut('.')
   places = after_point else []
   Ratio { over: value_of_digits(whole + places, 10), under: big.power(10, places.size) }

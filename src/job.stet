@@ -1,14 +1,18 @@
 // Reads a job, which has a line for each strip and each part, in any order:
 //
 //     strip narrow 12.7
+//     strip bar 25 3000
+//     margin 1.5
 //     part wedge 0,0 40,0 0,30  # A comment.
+import big { Nat }
 import unicode
 import ./fraction { Fraction }
 import ./geometry { Coordinate, Point }
+import ./lengths { Thousandths }
 import ./stock { Strip }
 
 pub data Part { name: Text, outline: List<Point>, line_number: Int }
-pub data Job { strips: List<Strip> = [], parts: List<Part> = [] }
+pub data Job { strips: List<Strip> = [], parts: List<Part> = [], margin: Thousandths = Nat.zero() }
 
 pub type Problem =
   | not_utf8
@@ -16,10 +20,14 @@ pub type Problem =
   | unknown_keyword(Text)
   | incomplete_strip
   | incomplete_part
+  | incomplete_margin
+  | repeated_margin
   | missing_name(Text)
   | unprintable_name
   | repeated_name(Text)
   | bad_width(Text)
+  | bad_length(Text)
+  | bad_spacing(Text)
   | bad_corner(Text)
   | no_area(Text)
 
@@ -33,13 +41,17 @@ fn describe(problem: Problem) -> Text {
   match problem {
     :not_utf8 => "the text isn't UTF-8"
     :break_in_comment => "a comment runs on past a line break that isn't LF or CR LF"
-    :unknown_keyword(word) => "expected 'strip' or 'part', but found '{word}'"
-    :incomplete_strip => "expected 'strip NAME WIDTH'"
+    :unknown_keyword(word) => "expected 'strip', 'part' or 'margin', but found '{word}'"
+    :incomplete_strip => "expected 'strip NAME WIDTH' or 'strip NAME WIDTH LENGTH'"
     :incomplete_part => "expected 'part NAME X,Y X,Y X,Y ...', with at least three corners"
+    :incomplete_margin => "expected 'margin M'"
+    :repeated_margin => "the job already has a margin"
     :missing_name(word) => "expected the part's name, which can't have a comma, but found '{word}'"
     :unprintable_name => "the name has a control character"
     :repeated_name(name) => "'{name}' is already listed"
     :bad_width(word) => "expected a width above 0, such as 25 or 12.7, but found '{word}'"
+    :bad_length(word) => "expected a length above 0, to at most three places, but found '{word}'"
+    :bad_spacing(word) => "expected 0 or more, to at most three places, but found '{word}'"
     :bad_corner(word) => "expected X,Y in whole numbers from -10^18 to 10^18, but found '{word}'"
     :no_area(name) => "'{name}' has no area, since its corners all lie on one line"
   }
@@ -51,6 +63,7 @@ pub type Reader {
   line_number: Int = 0,
   strip_names: Set<Text> = Set(),
   part_names: Set<Text> = Set(),
+  has_margin: Bool = false,
 }
 
 pub fn Reader.new() -> Reader { Reader {} }
@@ -65,14 +78,24 @@ fn Reader.add_entry(edit self, line: [u8]) {
   words = without_comment(text).words().list()
   match words {
     [] => {}
-    ["strip", name, width] => {
-      register(edit @strip_names, name)
-      @job.strips.push(Strip { name, width: parse_width(width), listed_width: width })
-    }
+    ["strip", name, width] => @add_strip(name, width, none)
+    ["strip", name, width, length] => @add_strip(name, width, length)
     ["strip", ..] => fail Problem.incomplete_strip
     ["part", ..] => @job.parts.push(parse_part(words[1..], @line_number, edit @part_names))
+    ["margin", margin] => {
+      if replace(edit @has_margin, true) { fail Problem.repeated_margin }
+      @job.margin = parse_spacing(margin)
+    }
+    ["margin", ..] => fail Problem.incomplete_margin
     [keyword, ..] => fail Problem.unknown_keyword(keyword)
   }
+}
+
+fn Reader.add_strip(edit self, name: Str, listed_width: Str, listed_length: Str?) {
+  register(edit @strip_names, name)
+  width = parse_width(listed_width)
+  length = listed_length.map(word => parse_length(word))
+  @job.strips.push(Strip { name, width, listed_width, length })
 }
 
 // An editor may or may not start a new line at a break such as a lone CR, so there's no telling
@@ -128,6 +151,16 @@ fn parse_width(word: Str) -> Fraction {
   width = Fraction.parse_decimal(word) else fail Problem.bad_width(word)
   if width.numerator.is_zero() { fail Problem.bad_width(word) }
   width
+}
+
+fn parse_length(word: Str) -> Thousandths {
+  length = lengths.parse(word) else fail Problem.bad_length(word)
+  if length.is_zero() { fail Problem.bad_length(word) }
+  length
+}
+
+fn parse_spacing(word: Str) -> Thousandths {
+  lengths.parse(word) else fail Problem.bad_spacing(word)
 }
 
 fn parse_corner(word: Str) -> Point { parse_point(word) else fail Problem.bad_corner(word) }

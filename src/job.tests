@@ -38,7 +38,7 @@ fn expect_refused(line: [u8], problem: Problem) {
 test "a line of the wrong form is refused" {
   expect_refused([0xff], :not_utf8)
   expect_refused("Strip t 1", :unknown_keyword("Strip"))
-  expect_refused(each("strip", "strip t", "strip t 1 2", "strip t #1"), :incomplete_strip)
+  expect_refused(each("strip", "strip t", "strip t 1 2 3", "strip t #1"), :incomplete_strip)
   expect_refused(each("part", "part q 0,0 1,0", "part 0,0 1,0 0,1"), :incomplete_part)
 }
 
@@ -72,6 +72,22 @@ test "a name is printable, and listed once" {
 test "a width is a decimal above 0" {
   word = each("0", "0.00", "-1", "wide", "1/2")
   expect_refused("strip t {word}", :bad_width(word))
+}
+
+test "a strip is a coil, unless it has a length" {
+  strips = parse("strip coil 1\nstrip bar 1.0001 2.5").strips
+  expect strips[0].length is none and strips[1].length == Nat.from_u64(2500)
+  word = each("0", "0.000", "-1", "long", "1.0001", "1.0000")
+  expect_refused("strip t 1 {word}", :bad_length(word))
+}
+
+test "a job has at most one margin, of 0 or more" {
+  expect parse(each("", "margin 0")).margin.is_zero()
+  expect parse("margin 1.5").margin == Nat.from_u64(1500)
+  expect parse("margin 0\nmargin 0") fails Mistake { line_number: 2, problem: :repeated_margin }
+  expect_refused(each("margin", "margin 1 2"), :incomplete_margin)
+  word = each("-1", ".5", "0.0625")
+  expect_refused("margin {word}", :bad_spacing(word))
 }
 
 test "a corner may be 10^18 from the origin" {

@@ -17,7 +17,7 @@ Options is cli.Cli { file as "FILE" }
 
 table Exit    | code: u8 {
   all_placed  | 0
-  too_wide    | 1
+  no_strip    | 1
   bad_input   | 2
   output_lost | 3
 }
@@ -37,7 +37,7 @@ fn print_report(listed: Job, placements: [Placement]) {
   io.with_stdout(
     add => for at, part in listed.parts {
       if at > 0 { add("\n") }
-      add(report.describe(part.name, placements[at]))
+      add(report.describe(part.name, placements[at], listed))
     }
   )
 }
@@ -77,9 +77,9 @@ fn main() -> u8 {
     return stop(:output_lost, "the output is incomplete: {e}")
   }
 
-  too_wide = placements.count(placement => placement.strip is none)
-  if too_wide > 0 {
-    return stop(:too_wide, "no strip holds {too_wide.with_noun("part", "parts")}")
+  no_strip = placements.count(placement => placement.strip is none)
+  if no_strip > 0 {
+    return stop(:no_strip, "no strip holds {no_strip.with_noun("part", "parts")}")
   }
 
   Exit.all_placed.code

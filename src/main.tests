@@ -75,6 +75,27 @@ test "it's the width that leaves nothing to spare, and not the rectangle" with s
   })
 }
 
+test "a strip has to hold the part and its margins, both across and along" with scenarios {
+  (strips, exit_code, said) = each(
+    ("", 1, "no listed strip is wide enough"),
+    ("strip tiny 63 1", 1, "no listed strip is wide enough"),
+    ("strip stub 64 89.999", 1, "no listed strip is both wide and long enough"),
+    ("strip crosswise 90 64", 1, "no listed strip is both wide and long enough"),
+    ("strip stub 64 89.999\nstrip coil 65", 0, "coil (65 wide)"),
+    (
+      "strip stub 64 89.999\nstrip fits 64 90\nstrip coil 64",
+      0,
+      "fits (64 wide), with nothing to spare",
+    ),
+  )
+
+  with_tool(() => {
+    input = "strip sliver 10\nstrip under 63.9999\n{strips}\npart wedge 0,0 40,0 0,30\nmargin 20"
+    ran = run_command("", input: input)
+    expect ran.exit_code == exit_code and ran.stdout.lines()[4] == "  strip      {said}"
+  })
+}
+
 // Runs the outlines as one job, with strips that barely hold or barely miss each of them, and
 // checks every figure, corner, strip and turn that's printed.
 fn audit_job(outlines: [List<Point>], edit rng: random.Rng) {
@@ -226,9 +247,9 @@ test "a comment doesn't hide the lines that follow a lone CR" with scenarios {
 
 // A line for each kind of mistake, and what's said about it.
 const mistakes: List<(Text, Text)> = [
-  ("prat q 0,0 1,0 0,1", "expected 'strip' or 'part', but found 'prat'"),
+  ("prat q 0,0 1,0 0,1", "expected 'strip', 'part' or 'margin', but found 'prat'"),
   ("# A note.\rstrip t 1", "a comment runs on past a line break that isn't LF or CR LF"),
-  ("strip 25", "expected 'strip NAME WIDTH'"),
+  ("strip 25", "expected 'strip NAME WIDTH' or 'strip NAME WIDTH LENGTH'"),
   ("strip t 2,5", "expected a width above 0, such as 25 or 12.7, but found '2,5'"),
   ("strip t\u{7} 1", "the name has a control character"),
   ("part q 0,0 1,0", "expected 'part NAME X,Y X,Y X,Y ...', with at least three corners"),
@@ -268,7 +289,7 @@ test "a file that isn't UTF-8 is refused at that line" with scenarios {
 fn answer(input: [u8]) -> List<Text> {
   var reader = job.Reader.new()
   for line in input.split('\n') { reader.add_line(line) }
-  plan.place_all(reader.job).map(placement => report.describe("part", placement))
+  plan.place_all(reader.job).map(placement => report.describe("part", placement, reader.job))
 }
 
 // Changes one byte of a valid input, or truncates the input there.

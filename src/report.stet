@@ -2,17 +2,19 @@
 import ./calipers { Grip }
 import ./figures
 import ./fraction { Fraction }
+import ./job { Job }
 import ./measures { Span, squared_sides }
 import ./plan { Placement }
+import ./stock { Strip }
 
-pub fn describe(name: Str, placement: Placement) -> Text {
+pub fn describe(name: Str, placement: Placement, listed: Job) -> Text {
   found = placement.measures
   lines = [
     "part {name}",
     "  width      {width(found.narrowest)}",
     "  span       {span(found.longest)}",
     "  rectangle  {rectangle(found.smallest)}",
-    "  strip      {strip(placement)}",
+    "  strip      {strip(placement, listed)}",
     "  turn       {turn(found.narrowest)}",
   ]
 
@@ -41,12 +43,19 @@ fn rectangle(grip: Grip) -> Text {
   "{sides}, area {area}, on {edge(grip)}, other sides at {grip.front} {grip.top} {grip.back}"
 }
 
-fn strip(placement: Placement) -> Text {
-  chosen = placement.strip else return "no listed strip is wide enough"
-  is_tight = chosen.fits_exactly(placement.measures.squared_width())
-  label = "{chosen.name} ({chosen.listed_width} wide)"
-  if is_tight { "{label}, with nothing to spare" } else { label }
+fn strip(placement: Placement, listed: Job) -> Text {
+  need = placement.need(listed.margin)
+  if placement.strip is some(at) {
+    chosen = listed.strips[at]
+    if chosen.fits_exactly(need) { "{label(chosen)}, with nothing to spare" } else { label(chosen) }
+  } else if listed.strips.any(other => other.is_too_short(need) and other.is_wide_enough(need)) {
+    "no listed strip is both wide and long enough"
+  } else {
+    "no listed strip is wide enough"
+  }
 }
+
+fn label(listed: Strip) -> Text { "{listed.name} ({listed.listed_width} wide)" }
 
 fn turn(grip: Grip) -> Text {
   "{figures.turn_to_level(grip.edge())}, to lay {edge(grip)} along the strip"

@@ -1,9 +1,17 @@
 // A strip that's chosen by the part's least width is right for each point, and at each angle.
 part of plan
 
-proof fn point_is_below_the_top(grip: Grip, outline: [Point], strip: Strip, point: Point) {
-  require grip.is_closed_on(outline), outline.has(point), strip.admits(grip.exact_squared_height())
-  claim lies_within(point, grip, strip)
+proof fn point_is_below_the_top(
+  grip: Grip,
+  outline: [Point],
+  strip: Strip,
+  margin: Int,
+  point: Point,
+) {
+  require grip.is_closed_on(outline),
+    outline.has(point),
+    strip.spans(grip.exact_squared_height(), margin)
+  claim lies_within(point, grip, strip, margin)
 
   (upward, downward) = (grip.heading().left(), grip.heading().right())
   height = side(grip.from, grip.to, point)
@@ -17,41 +25,57 @@ proof fn point_is_below_the_top(grip: Grip, outline: [Point], strip: Strip, poin
   prove squared.is_at_most(grip.exact_squared_height())
 }
 
-proof fn narrower_is_admitted(strip: Strip, grip: Grip, outline: [Point], direction: Arrow) {
+proof fn narrower_is_admitted(
+  strip: Strip,
+  margin: Int,
+  grip: Grip,
+  outline: [Point],
+  direction: Arrow,
+) {
   require is_narrowest(grip, outline), direction.is_direction()
-  require strip.admits(squared_width_across(outline, direction))
-  claim strip.admits(grip.exact_squared_height())
+  require strip.spans(squared_width_across(outline, direction), margin)
+  claim strip.spans(grip.exact_squared_height(), margin)
 
   prove plane.dot(direction, direction) > 0
 }
 
-proof fn narrowest_grip_decides(placement: Placement, outline: [Point], strips: [Strip]) {
+proof fn narrowest_grip_decides(
+  placement: Placement,
+  outline: [Point],
+  strips: [Strip],
+  margin: Int,
+) {
   require is_narrowest(placement.measures.narrowest, outline)
-  require is_thrifty(placement.strip, strips, placement.measures.narrowest.exact_squared_height())
-  require if placement.strip is some(chosen) {
-    strips.has(chosen) and chosen.admits(placement.measures.narrowest.exact_squared_height())
-  }
-
-  claim placement.is_safe(outline, strips), placement.wastes_nothing(outline, strips)
+  require is_root_rounded_up(
+    placement.blank.value(),
+    placement.measures.narrowest.exact_squared_length(),
+  )
+  require is_the_choice(placement.strip, strips, placement.footprint(margin))
+  claim placement.is_safe(outline, strips, margin),
+    placement.wastes_nothing(outline, strips, margin)
 
   grip = placement.measures.narrowest
-  if placement.strip is some(chosen) {
-    prove every point in outline { lies_within(point, grip, chosen) } by {
-      point_is_below_the_top(grip, outline, chosen, point)
+  if placement.strip is some(at) {
+    prove every point in outline { lies_within(point, grip, strips[at], margin) } by {
+      point_is_below_the_top(grip, outline, strips[at], margin, point)
     }
   }
 
   prove every direction: Arrow {
     if direction.is_direction() {
-      is_thrifty(placement.strip, strips, squared_width_across(outline, direction))
+      is_thrifty(
+        strip_at(strips, placement.strip),
+        strips,
+        placement.footprint_across(outline, direction, margin),
+      )
     }
   } by {
     prove every strip in strips {
-      if strip.admits(squared_width_across(outline, direction)) {
-        strip.admits(grip.exact_squared_height())
+      if strip.spans(squared_width_across(outline, direction), margin) {
+        strip.spans(grip.exact_squared_height(), margin)
       }
     } by {
-      narrower_is_admitted(strip, grip, outline, direction)
+      narrower_is_admitted(strip, margin, grip, outline, direction)
     }
   }
 }

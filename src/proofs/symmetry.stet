@@ -58,26 +58,27 @@ pub proof fn moving_changes_no_measure(motion: Motion, before: [Point], after: [
 }
 
 // `place_all` claims that each of its placements follows the rules, so this holds of any two parts,
-// in one job or in two that list the same strips.
+// in one job or in two that list the same strips and margin.
 pub proof fn moving_changes_no_strip(
   motion: Motion,
   before: [Point],
   after: [Point],
   strips: [Strip],
+  margin: Int,
   a: Placement,
   b: Placement,
 ) {
   require motion.moves(before, after)
-  require a.follows_the_rules(before, strips), b.follows_the_rules(after, strips)
-  claim a.strip == b.strip, have_same_values(a.measures, b.measures)
+  require a.follows_the_rules(before, strips, margin), b.follows_the_rules(after, strips, margin)
+  claim a.strip == b.strip, a.blank == b.blank, have_same_values(a.measures, b.measures)
 
   true_measures_agree(motion, before, after, a.measures, b.measures)
   calipers.height_is_the_width(a.measures.narrowest, before)
   calipers.height_is_the_width(b.measures.narrowest, after)
-  stock.equal_widths_get_one_strip(
+  stock.equal_footprints_get_one_strip(
     strips,
-    a.measures.narrowest.exact_squared_height(),
-    b.measures.narrowest.exact_squared_height(),
+    a.footprint(margin),
+    b.footprint(margin),
     a.strip,
     b.strip,
   )
