@@ -1,8 +1,10 @@
-// Reads a job, which has a line for each strip and each part, in any order:
+// Reads a job, which has lines such as these, in any order:
 //
 //     strip narrow 12.7
 //     strip bar 25 3000
 //     margin 1.5
+//     gap 2
+//     count wedge 7
 //     part wedge 0,0 40,0 0,30  # A comment.
 import big { Nat }
 import unicode
@@ -11,8 +13,15 @@ import ./geometry { Coordinate, Point }
 import ./lengths { Thousandths }
 import ./stock { Strip }
 
-pub data Part { name: Text, outline: List<Point>, line_number: Int }
-pub data Job { strips: List<Strip> = [], parts: List<Part> = [], margin: Thousandths = Nat.zero() }
+pub type Count = Int where 1 <= it <= 1_000_000
+pub data Part { name: Text, outline: List<Point>, line_number: Int, count: Count = 1 }
+
+pub data Job {
+  strips: List<Strip> = [],
+  parts: List<Part> = [],
+  margin: Thousandths = Nat.zero(),
+  gap: Thousandths = Nat.zero(),
+}
 
 pub type Problem =
   | not_utf8
@@ -21,7 +30,11 @@ pub type Problem =
   | incomplete_strip
   | incomplete_part
   | incomplete_margin
+  | incomplete_gap
+  | incomplete_count
   | repeated_margin
+  | repeated_gap
+  | repeated_count(Text)
   | missing_name(Text)
   | unprintable_name
   | repeated_name(Text)
@@ -29,6 +42,8 @@ pub type Problem =
   | bad_length(Text)
   | bad_spacing(Text)
   | bad_corner(Text)
+  | bad_count(Text)
+  | unknown_part(Text)
   | no_area(Text)
 
 pub data Mistake { line_number: Int, problem: Problem }
@@ -41,11 +56,16 @@ fn describe(problem: Problem) -> Text {
   match problem {
     :not_utf8 => "the text isn't UTF-8"
     :break_in_comment => "a comment runs on past a line break that isn't LF or CR LF"
-    :unknown_keyword(word) => "expected 'strip', 'part' or 'margin', but found '{word}'"
+    :unknown_keyword(word) =>
+      "expected 'strip', 'part', 'count', 'margin' or 'gap', but found '{word}'"
     :incomplete_strip => "expected 'strip NAME WIDTH' or 'strip NAME WIDTH LENGTH'"
     :incomplete_part => "expected 'part NAME X,Y X,Y X,Y ...', with at least three corners"
     :incomplete_margin => "expected 'margin M'"
+    :incomplete_gap => "expected 'gap G'"
+    :incomplete_count => "expected 'count PART N'"
     :repeated_margin => "the job already has a margin"
+    :repeated_gap => "the job already has a gap"
+    :repeated_count(name) => "'{name}' already has a count"
     :missing_name(word) => "expected the part's name, which can't have a comma, but found '{word}'"
     :unprintable_name => "the name has a control character"
     :repeated_name(name) => "'{name}' is already listed"
@@ -53,24 +73,44 @@ fn describe(problem: Problem) -> Text {
     :bad_length(word) => "expected a length above 0, to at most three places, but found '{word}'"
     :bad_spacing(word) => "expected 0 or more, to at most three places, but found '{word}'"
     :bad_corner(word) => "expected X,Y in whole numbers from -10^18 to 10^18, but found '{word}'"
+    :bad_count(word) => "expected a count from 1 to 1000000, in digits, but found '{word}'"
+    :unknown_part(name) => "'{name}' has a count, but isn't a listed part"
     :no_area(name) => "'{name}' has no area, since its corners all lie on one line"
   }
 }
 
 // Collects a job a line at a time. A strip and a part may share a name.
 pub type Reader {
-  pub readonly job: Job = Job {},
+  job: Job = Job {},
   line_number: Int = 0,
   strip_names: Set<Text> = Set(),
   part_names: Set<Text> = Set(),
   has_margin: Bool = false,
+  has_gap: Bool = false,
+  counts: Map<Text, CountLine> = Map(),  // By name, since a count may come before its part.
 }
+
+data CountLine { count: Count, line_number: Int }
 
 pub fn Reader.new() -> Reader { Reader {} }
 
 pub fn Reader.add_line(edit self, line: [u8]) {
   @line_number += 1
   @add_entry(line) catch problem { fail Mistake { line_number: @line_number, problem } }
+}
+
+pub fn Reader.finish(take self) -> Job {
+  for name, line in @counts {
+    if not @part_names.has(name) {
+      fail Mistake { line_number: line.line_number, problem: :unknown_part(name) }
+    }
+  }
+
+  for edit part in @job.parts {
+    if @counts.get(part.name) is some(line) { part.count = line.count }
+  }
+
+  @job
 }
 
 fn Reader.add_entry(edit self, line: [u8]) {
@@ -87,6 +127,17 @@ fn Reader.add_entry(edit self, line: [u8]) {
       @job.margin = parse_spacing(margin)
     }
     ["margin", ..] => fail Problem.incomplete_margin
+    ["gap", gap] => {
+      if replace(edit @has_gap, true) { fail Problem.repeated_gap }
+      @job.gap = parse_spacing(gap)
+    }
+    ["gap", ..] => fail Problem.incomplete_gap
+    ["count", name, word] => {
+      if @counts.has(name) { fail Problem.repeated_count(name) }
+      count = parse_count(word) else fail Problem.bad_count(word)
+      @counts[name] = CountLine { count, line_number: @line_number }
+    }
+    ["count", ..] => fail Problem.incomplete_count
     [keyword, ..] => fail Problem.unknown_keyword(keyword)
   }
 }
@@ -162,6 +213,8 @@ fn parse_length(word: Str) -> Thousandths {
 fn parse_spacing(word: Str) -> Thousandths {
   lengths.parse(word) else fail Problem.bad_spacing(word)
 }
+
+fn parse_count(word: Str) -> Count? { Count.of(try word.parse_digits(10)) }
 
 fn parse_corner(word: Str) -> Point { parse_point(word) else fail Problem.bad_corner(word) }
 

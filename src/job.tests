@@ -3,7 +3,7 @@ import ./samples { points, written }
 fn parse(text: [u8]) -> Job {
   var reader = Reader.new()
   for line in text.split('\n') { reader.add_line(line) }
-  reader.job
+  reader.finish()
 }
 
 test "strips and parts come in any order, among comments and blank lines" {
@@ -88,6 +88,32 @@ test "a job has at most one margin, of 0 or more" {
   expect_refused(each("margin", "margin 1 2"), :incomplete_margin)
   word = each("-1", ".5", "0.0625")
   expect_refused("margin {word}", :bad_spacing(word))
+}
+
+test "a job has at most one gap, of 0 or more" {
+  expect parse(each("margin 1", "gap 0")).gap.is_zero()
+  expect parse("margin 1\ngap 0.001").gap == Nat.from_u64(1)
+  expect parse("gap 0\ngap 0") fails Mistake { line_number: 2, problem: :repeated_gap }
+  expect_refused(each("gap", "gap 1 2"), :incomplete_gap)
+  word = each("-1", ".5", "0.0625")
+  expect_refused("gap {word}", :bad_spacing(word))
+}
+
+test "a count may come before or after its part, and is otherwise 1" {
+  parts = "part a 0,0 1,0 0,1\npart b 0,0 1,0 0,1\npart c 0,0 1,0 0,1"
+  job = parse("count c 1000000\n{parts}\ncount a {"0".repeat(30)}7")
+  expect job.parts.map(part => Int(part.count)) == [7, 1, 1_000_000]
+}
+
+test "a count is from 1 to a million in digits, and a listed part has at most one" {
+  word = each("0", "1000001", "+1", "-1", "1.0", "1,000", "1_000", "99999999999999999999")
+  expect_refused("count p {word}", :bad_count(word))
+  expect_refused(each("count", "count p", "count p 1 2"), :incomplete_count)
+  expect_refused("count s 1", :unknown_part("s"))
+  expect parse("count p 1\npart p 0,0 1,0 0,1\ncount p 1") fails Mistake {
+    line_number: 3,
+    problem: :repeated_count("p"),
+  }
 }
 
 test "a corner may be 10^18 from the origin" {

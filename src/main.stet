@@ -25,12 +25,14 @@ table Exit    | code: u8 {
 fn read_job(file: cli.FileOrDash?) -> Job {
   // What was read before an error or a mistake never passes for the whole job.
   claim if succeeds {
-    io.Reader.each_line returned _ and job.Reader.add_line never failed _
+    io.Reader.each_line returned _
+      and job.Reader.add_line never failed _
+      and job.Reader.finish returned _
   }
 
   var reader = job.Reader.new()
   io.reader_or_stdin(file?.path()).each_line(line => reader.add_line(line))
-  reader.job
+  reader.finish()
 }
 
 fn print_report(listed: Job, placements: [Placement]) {

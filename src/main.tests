@@ -247,11 +247,18 @@ test "a comment doesn't hide the lines that follow a lone CR" with scenarios {
 
 // A line for each kind of mistake, and what's said about it.
 const mistakes: List<(Text, Text)> = [
-  ("prat q 0,0 1,0 0,1", "expected 'strip', 'part' or 'margin', but found 'prat'"),
+  ("prat q 0,0 1,0 0,1", "expected 'strip', 'part', 'count', 'margin' or 'gap', but found 'prat'"),
   ("# A note.\rstrip t 1", "a comment runs on past a line break that isn't LF or CR LF"),
   ("strip 25", "expected 'strip NAME WIDTH' or 'strip NAME WIDTH LENGTH'"),
   ("strip t 2,5", "expected a width above 0, such as 25 or 12.7, but found '2,5'"),
   ("strip t\u{7} 1", "the name has a control character"),
+  ("strip t 1 0", "expected a length above 0, to at most three places, but found '0'"),
+  ("gap 0.0625", "expected 0 or more, to at most three places, but found '0.0625'"),
+  ("gap", "expected 'gap G'"),
+  ("margin", "expected 'margin M'"),
+  ("count a", "expected 'count PART N'"),
+  ("count a 0", "expected a count from 1 to 1000000, in digits, but found '0'"),
+  ("count q 3", "'q' has a count, but isn't a listed part"),
   ("part q 0,0 1,0", "expected 'part NAME X,Y X,Y X,Y ...', with at least three corners"),
   ("part 0,0 4,0 4,3 0,3", "expected the part's name, which can't have a comma, but found '0,0'"),
   ("part q 0,0 4,0 0,3 4", "expected X,Y in whole numbers from -10^18 to 10^18, but found '4'"),
@@ -279,6 +286,17 @@ test "a mistake is reported with its own line, wherever it is" with scenarios {
   )
 }
 
+test "the first count with no part comes after unreadable lines, and before flat parts"
+    with scenarios {
+  input = "strip s 24\npart flat 0,0 1,1 2,2\npart wedge 0,0 40,0 0,30\ncount wegde 3\ncount a 1\n"
+  with_tool(() => {
+    expect run_command("", input: input)
+      == refusal("line 4: 'wegde' has a count, but isn't a listed part")
+    expect run_command("", input: "{input}gap 1\ngap 1")
+      == refusal("line 7: the job already has a gap")
+  })
+}
+
 test "a file that isn't UTF-8 is refused at that line" with scenarios {
   with_tool(() => {
     scenarios.write_file("latin", concat([shop, "part caf", [0xe9], " 0,0 1,0 0,1\n"]))
@@ -289,7 +307,8 @@ test "a file that isn't UTF-8 is refused at that line" with scenarios {
 fn answer(input: [u8]) -> List<Text> {
   var reader = job.Reader.new()
   for line in input.split('\n') { reader.add_line(line) }
-  plan.place_all(reader.job).map(placement => report.describe("part", placement, reader.job))
+  listed = reader.finish()
+  plan.place_all(listed).map(placement => report.describe("part", placement, listed))
 }
 
 // Changes one byte of a valid input, or truncates the input there.
