@@ -3,6 +3,7 @@
 import big { Nat }
 import ./fraction { Fraction }
 import ./geometry { Vector }
+import ./lengths { Thousandths }
 import ./plane { Arrow }
 
 const places = 3
@@ -23,11 +24,18 @@ pub fn square_root(square: Fraction) -> Text {
   halves = quotient(scaled.shl(2), square.denominator).sqrt()
   rounded = halves.add(Nat.from_u64(1)).shr(1)
 
-  digits = rounded.decimal().pad_start(places + 1, '0')
-  point = digits.size - places
-  text = "{digits[..point]}.{digits[point..]}"
+  text = with_point(rounded)
   is_exact = rounded.mul(rounded).mul(square.denominator) == scaled
   if is_exact { text.without_trailing_zeros() } else { "~{text}" }
+}
+
+// Writes a length in full, as in 50 or 10.154.
+pub fn length(value: Thousandths) -> Text { with_point(value).without_trailing_zeros() }
+
+fn with_point(value: Thousandths) -> Text {
+  digits = value.decimal().pad_start(places + 1, '0')
+  point = digits.size - places
+  "{digits[..point]}.{digits[point..]}"
 }
 
 fn quotient(dividend: Nat, divisor: Nat) -> Nat {

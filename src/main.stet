@@ -1,17 +1,23 @@
-// calipers [FILE]
+// calipers [--order] [FILE]
 //
 // Reads a job from the file or from standard input, and prints each part's measures and strip.
+// With --order, it also prints what to buy.
 import cli
 import io
 import system
 import ./job { Job, Mistake }
+import ./order
 import ./plan { Placement }
 import ./report
 
 // Measures outlines, and picks the narrowest strip that holds each one. FILE, or standard input,
-// has lines such as "strip narrow 12.7" and "part wedge 0,0 40,0 0,30". Exits with 1 if some part
-// fits no strip.
-data Options { file: cli.FileOrDash? }
+// has lines such as "strip narrow 12.7" and "part wedge 0,0 40,0 0,30". It may also have
+// "strip NAME WIDTH LENGTH" for bars, "count PART N", "margin M" and "gap G". Exits with 1 if some
+// part fits no strip.
+data Options {
+  file: cli.FileOrDash?,
+  order: Bool,  // also say how much stock to order, and what to cut from it
+}
 
 Options is cli.Cli { file as "FILE" }
 
@@ -35,13 +41,18 @@ fn read_job(file: cli.FileOrDash?) -> Job {
   reader.finish()
 }
 
-fn print_report(listed: Job, placements: [Placement]) {
-  io.with_stdout(
-    add => for at, part in listed.parts {
+fn print_report(listed: Job, placements: [Placement], with_order: Bool) {
+  io.with_stdout(add => {
+    for at, part in listed.parts {
       if at > 0 { add("\n") }
       add(report.describe(part.name, placements[at], listed))
+      if with_order { add(report.blank_line(placements[at], part.count)) }
     }
-  )
+
+    if with_order {
+      add(report.describe_order(order.for_job(listed, placements), listed))
+    }
+  })
 }
 
 // Prints the message on standard error, with any control characters escaped.
@@ -52,7 +63,7 @@ fn stop(exit: Exit, message: Str) -> u8 {
 fn main() -> u8 {
   // Rule 6 of NOTES.md: nothing is reported until the whole job has been read and placed.
   claim never uses Stdout except [print_report, cli.read, cli.report]  // Those two print the help.
-  claim before print_report(listed, placements) {
+  claim before print_report(listed, placements, _) {
     read_job returned listed and plan.place_all(listed) returned placements
   }
 
@@ -68,14 +79,14 @@ fn main() -> u8 {
   }
 
   claim if print_report failed _ { result == 3 }
-  claim every print_report(_, placements) returned _ {
+  claim every print_report(_, placements, _) returned _ {
     result == if placements.all(placement => placement.strip is not none) { 0 } else { 1 }
   }
 
   options = cli.read<Options>("calipers") catch e { return cli.report(e) }
   listed = read_job(options.file) catch e { return stop(:bad_input, "{e}") }
   placements = plan.place_all(listed) catch e { return stop(:bad_input, "{e}") }
-  print_report(listed, placements) catch e {
+  print_report(listed, placements, options.order) catch e {
     return stop(:output_lost, "the output is incomplete: {e}")
   }
 

@@ -1,10 +1,12 @@
-// Writes the answer for a part.
+// Writes the answer for a part, and the order.
 import ./calipers { Grip }
 import ./figures
 import ./fraction { Fraction }
-import ./job { Job }
+import ./job { Count, Job }
 import ./measures { Span, squared_sides }
+import ./order { Order }
 import ./plan { Placement }
+import ./rows { Batch, Cut }
 import ./stock { Strip }
 
 pub fn describe(name: Str, placement: Placement, listed: Job) -> Text {
@@ -59,4 +61,45 @@ fn label(listed: Strip) -> Text { "{listed.name} ({listed.listed_width} wide)" }
 
 fn turn(grip: Grip) -> Text {
   "{figures.turn_to_level(grip.edge())}, to lay {edge(grip)} along the strip"
+}
+
+pub fn blank_line(placement: Placement, count: Count) -> Text {
+  "  blank      {figures.length(placement.blank)} long, count {count}\n"
+}
+
+// Each block has an empty line before it.
+pub fn describe_order(ordered: Order, listed: Job) -> Text {
+  var text = ""
+  for at, purchase in ordered.purchases {
+    heading = "\norder {label(listed.strips[at])}:"
+    match purchase {
+      :unused => {}
+      :coil(total, cuts) => {
+        text.add("{heading} {figures.length(total)} of coil\n  {contents(cuts, listed)}\n")
+      }
+      :bars(bar, batches) => {
+        text.add("{heading} {bars(batches.sum(batch => batch.bars))} of {figures.length(bar)}\n")
+        for batch in batches { text.add(batch_line(batch, listed)) }
+      }
+    }
+  }
+
+  if not ordered.left_out.is_empty() {
+    text.add("\nnot ordered: {contents(ordered.left_out, listed)}\n")
+  }
+
+  text
+}
+
+fn batch_line(batch: Batch, listed: Job) -> Text {
+  "  {bars(batch.bars)}: {contents(batch.cuts, listed)}; offcut {figures.length(batch.offcut)}\n"
+}
+
+// `with_noun` would put commas in the number.
+fn bars(count: Int) -> Text {
+  if count == 1 { "1 bar" } else { "{count} bars" }
+}
+
+fn contents(cuts: [Cut], listed: Job) -> Text {
+  cuts.map(cut => "{listed.parts[cut.part].name} x{cut.copies}").join(", ")
 }

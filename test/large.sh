@@ -25,3 +25,13 @@ awk 'BEGIN {
 }' > job
 "$PROGRAM" job > out
 test "$(grep -c 'with nothing to spare' out)" = 20000
+
+# 10,000 parts, with a million copies in all. Each is over half a bar long, so each is tried in every
+# bar that's been begun, and fits none. Trying them one by one would take some 10^11 steps.
+awk 'BEGIN {
+  print "strip bar 3 20002\nmargin 0.5\ngap 1"
+  for (n = 10001; n <= 20000; n++) print "part p" n, "0,0", n ",0", n ",2 0,2\ncount p" n, 100
+}' > job
+"$PROGRAM" --order job > out
+grep -qxF 'order bar (3 wide): 1000000 bars of 20002' out
+test "$(grep -c '^  100 bars: p[0-9]* x1; offcut' out)" = 10000
