@@ -53,3 +53,24 @@ fn reaches(length: Thousandths, square: Fraction) -> Bool {
 
   square.compare(Fraction { numerator: length, denominator: Nat.from_u64(1000) }.squared()) <= 0
 }
+
+pub proof fn equal_squares_round_alike(a: Ratio, root_a: Int, b: Ratio, root_b: Int) {
+  require a.under > 0, b.under > 0, a.equals(b)
+  require is_root_rounded_up(root_a, a), is_root_rounded_up(root_b, b)
+  claim root_a == root_b
+
+  rounding_keeps_order(a, root_a, b, root_b)
+  rounding_keeps_order(b, root_b, a, root_a)
+}
+
+proof fn rounding_keeps_order(a: Ratio, root_a: Int, b: Ratio, root_b: Int) {
+  require a.under > 0, b.under > 0, a.is_at_most(b)
+  require is_root_rounded_up(root_a, a), is_root_rounded_up(root_b, b)
+  claim root_a <= root_b
+
+  if root_b < root_a {
+    (enough, short) = (in_units(root_b).squared(), in_units(root_a - 1).squared())
+    plane.ratios_are_ordered(a, b, enough)
+    plane.ratios_are_ordered(a, enough, short)
+  }
+}

@@ -43,6 +43,17 @@ pub spec fn is_narrowest(grip: Grip, outline: [Point]) -> Bool {
     }
 }
 
+// The grip measures the outline's length, and it's no shorter at any angle where it's as narrow.
+pub spec fn is_shortest(grip: Grip, outline: [Point]) -> Bool {
+  grip.exact_squared_length() == squared_width_across(outline, grip.heading())
+    and every direction: Arrow {
+      if direction.is_direction()
+          and squared_width_across(outline, direction).is_at_most(grip.exact_squared_height()) {
+        grip.exact_squared_length().is_at_most(squared_width_across(outline, direction.left()))
+      }
+    }
+}
+
 // The span joins two of the outline's points, and no two are farther apart.
 pub spec fn is_longest(best: Span, outline: [Point]) -> Bool {
   outline.has(best.from) and outline.has(best.to) and every a in outline {
@@ -72,9 +83,10 @@ pub spec fn is_slimmest(grip: Grip, outline: [Point]) -> Bool {
   }
 }
 
-// Rules 3 and 4 of NOTES.md, and the rule for rectangles that tie.
+// Rules 3 and 4 of NOTES.md, and the rules for widths and rectangles that tie.
 pub spec fn Measures.are_true_of(self, outline: [Point]) -> Bool {
   is_narrowest(@narrowest, outline)
+    and is_shortest(@narrowest, outline)
     and is_longest(@longest, outline)
     and is_smallest(@smallest, outline)
     and is_slimmest(@smallest, outline)
@@ -87,6 +99,7 @@ pub fn measure(outline: [Point]) -> Measures? {
   claim terminates
   claim (result is none) == is_flat(outline)
   claim if result is some(found) { is_narrowest(found.narrowest, outline) }
+  claim if result is some(found) { is_shortest(found.narrowest, outline) }
   claim if result is some(found) { is_longest(found.longest, outline) }
   claim if result is some(found) { is_smallest(found.smallest, outline) }
   claim if result is some(found) { is_slimmest(found.smallest, outline) }
@@ -100,6 +113,7 @@ pub fn measure(outline: [Point]) -> Measures? {
   }
 
   proof lowest_grip_is_narrowest(wrapped.corners, outline, grips, found.narrowest)
+  proof lowest_grip_is_shortest(wrapped.corners, outline, grips, found.narrowest)
   proof widest_grip_is_longest(wrapped.corners, outline, grips, found.longest)
   proof least_grip_is_smallest(wrapped.corners, outline, grips, found.smallest)
   proof least_grip_is_slimmest(wrapped.corners, outline, grips, found.smallest)

@@ -1,6 +1,6 @@
 // Why it's enough to measure at the hull's edges. Between two angles at which a jaw lies on an
-// edge, neither the width nor the area dips below what it is at both of them. The area doesn't even
-// stay level, so every rectangle of least area lies on an edge.
+// edge, neither the width nor the area dips below what it is at both of them. They don't even
+// stay level, so every least width, and every rectangle of least area, lies on an edge.
 import ../geometry { Point }
 import ../hull { wraps }
 import ../plane { Arrow, Ratio, area_along, cross, dot, extent, square, squared_width_across }
@@ -166,6 +166,9 @@ pub proof fn least_width_is_at_an_edge(
   }
 
   claim floor.is_at_most(squared_width_across(outline, direction))
+  claim if floor.over > 0 and squared_width_across(outline, direction).is_at_most(floor) {
+    cross(direction, same_contacts(corners, direction).last) == 0
+  }
 
   prove every at in 0..corners.size {
     floor.is_at_most(squared_width_across(outline, edge_at(corners, at).right()))
@@ -346,5 +349,93 @@ pub proof fn shortest_side_is_at_an_edge(
     least_area_is_at_an_edge(corners, outline, floor, direction)
     parallel_measures_are_equal(corners, outline, direction, flush)
     prove dot(flush, flush) > 0 and dot(direction, direction) > 0
+  }
+}
+
+// If the outline is at most `width` across in this direction, it's at least `length` long.
+pub spec fn is_no_shorter(outline: [Point], width: Ratio, length: Ratio, direction: Arrow) -> Bool {
+  if squared_width_across(outline, direction).is_at_most(width) {
+    length.is_at_most(squared_width_across(outline, direction.left()))
+  } else {
+    true
+  }
+}
+
+// Parallel arrows point the same way if they're on one side of a third.
+spec fn point_one_way(u: Arrow, v: Arrow, third: Arrow) -> Bool {
+  cross(u, v) == 0 and cross(third, u) > 0 and cross(third, v) > 0
+}
+
+proof fn covers_any_length(sector: Sector, u: Arrow, v: Arrow, third: Arrow) {
+  require sector.covers(u), point_one_way(u, v, third)
+  claim sector.covers(v)
+
+  (first, last) = (sector.first, sector.last)
+  prove cross(first, v) * cross(third, u)
+    == cross(first, u) * cross(third, v) - cross(first, third) * cross(u, v)
+  prove cross(v, last) * cross(third, u)
+    == cross(u, last) * cross(third, v) - cross(third, last) * cross(u, v)
+}
+
+proof fn width_ignores_length(
+  corners: [Point],
+  outline: [Point],
+  u: Arrow,
+  v: Arrow,
+  third: Arrow,
+) {
+  require wraps(corners, outline), u.is_direction(), point_one_way(u, v, third)
+  claim squared_width_across(outline, v).is_at_most(squared_width_across(outline, u))
+
+  across = gap(corners, u)
+  opposites.contacts_change_at_edges(corners, outline, u)
+  covers_any_length(same_contacts(corners, u), u, v, third)
+  opposites.extent_is_linear(corners, outline, u, u)
+  opposites.extent_is_linear(corners, outline, u, v)
+  prove squared_width_across(outline, u) == product_at(across, across, u)
+  prove squared_width_across(outline, v) == product_at(across, across, v)
+  parallel_products_are_equal(across, across, u, v)
+}
+
+// A direction of least width is parallel to the end of its sector, where a jaw lies on an edge.
+pub proof fn least_length_is_at_an_edge(
+  corners: [Point],
+  outline: [Point],
+  width: Ratio,
+  length: Ratio,
+  direction: Arrow,
+) {
+  require wraps(corners, outline), width.over > 0, width.under > 0, length.under > 0
+  require direction.is_direction()
+  require every at in 0..corners.size {
+    width.is_at_most(squared_width_across(outline, edge_at(corners, at).left()))
+  }
+
+  require every at in 0..corners.size {
+    is_no_shorter(outline, width, length, edge_at(corners, at).left())
+      and is_no_shorter(outline, width, length, edge_at(corners, at).right())
+  }
+
+  claim is_no_shorter(outline, width, length, direction)
+
+  if squared_width_across(outline, direction).is_at_most(width) {
+    sector = same_contacts(corners, direction)
+    flush = sector.last
+    opposites.contacts_change_at_edges(corners, outline, direction)
+    prove is_no_shorter(outline, width, length, flush)
+    least_width_is_at_an_edge(corners, outline, width, direction)
+    width_ignores_length(corners, outline, direction, flush, sector.first)
+    width_ignores_length(corners, outline, direction.left(), flush.left(), sector.first.left())
+    prove dot(flush, flush) > 0 and dot(direction, direction) > 0
+    plane.ratios_are_ordered(
+      squared_width_across(outline, flush),
+      squared_width_across(outline, direction),
+      width,
+    )
+    plane.ratios_are_ordered(
+      length,
+      squared_width_across(outline, flush.left()),
+      squared_width_across(outline, direction.left()),
+    )
   }
 }

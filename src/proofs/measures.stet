@@ -67,6 +67,54 @@ proof fn lowest_grip_is_narrowest(corners: [Point], outline: [Point], grips: [Gr
   }
 }
 
+proof fn higher_grip_is_no_shorter(best: Grip, grip: Grip, outline: [Point]) {
+  require grip.is_closed_on(outline), is_no_higher(best, grip)
+
+  spec width = best.exact_squared_height()
+  spec length = best.exact_squared_length()
+  claim width.is_at_most(squared_width_across(outline, grip.heading().left()))
+  claim angles.is_no_shorter(outline, width, length, grip.heading().left())
+  claim angles.is_no_shorter(outline, width, length, grip.heading().right())
+
+  calipers.jaws_make_the_rectangle(grip, outline)
+  calipers.height_is_the_width(grip, outline)
+  angles.half_turn_keeps_width(outline, grip.heading())
+  angles.half_turn_keeps_width(outline, grip.heading().left())
+}
+
+proof fn lowest_grip_is_shortest(corners: [Point], outline: [Point], grips: [Grip], best: Grip) {
+  require hull.wraps(corners, outline), calipers.grips_each_edge(grips, corners, outline)
+  require grips.has(best), is_lowest(best, grips)
+  claim is_shortest(best, outline)
+
+  (width, length) = (best.exact_squared_height(), best.exact_squared_length())
+  calipers.jaws_make_the_rectangle(best, outline)
+  calipers.height_is_the_width(best, outline)
+  prove every at in 0..grips.size { grips[at].exact_squared_height().over > 0 } by {
+    rectangle_has_an_area(corners, outline, grips[at], at)
+    area_needs_a_height(grips[at])
+  }
+
+  prove every at in 0..corners.size {
+    width.is_at_most(squared_width_across(outline, sectors.edge_at(corners, at).left()))
+      and angles.is_no_shorter(outline, width, length, sectors.edge_at(corners, at).left())
+      and angles.is_no_shorter(outline, width, length, sectors.edge_at(corners, at).right())
+  } by {
+    higher_grip_is_no_shorter(best, grips[at], outline)
+  }
+
+  prove every direction: Arrow {
+    if direction.is_direction() { angles.is_no_shorter(outline, width, length, direction) }
+  } by {
+    angles.least_length_is_at_an_edge(corners, outline, width, length, direction)
+  }
+}
+
+proof fn area_needs_a_height(grip: Grip) {
+  require grip.exact_area().over > 0
+  claim grip.exact_squared_height().over > 0
+}
+
 // Orders rectangles by their areas, and then by their short sides.
 spec fn is_no_larger(grip: Grip, other: Grip) -> Bool {
   grip.exact_area().is_at_most(other.exact_area())

@@ -22,7 +22,23 @@ proof fn point_is_below_the_top(
   angles.squares_keep_order(height, top)
   calipers.height_is_the_width(grip, outline)
   squared = Ratio { over: square(height), under: squared_distance(grip.from, grip.to) }
-  prove squared.is_at_most(grip.exact_squared_height())
+  stock.spans_what_is_narrower(strip, margin, squared, grip.exact_squared_height())
+}
+
+proof fn point_is_behind_the_front(grip: Grip, outline: [Point], blank: Int, point: Point) {
+  require grip.is_closed_on(outline), outline.has(point)
+  require is_root_rounded_up(blank, grip.exact_squared_length())
+  claim lies_along(point, grip, blank)
+
+  (forward, backward) = (grip.heading(), grip.heading().opposite())
+  ahead = plane.dot(forward, plane.arrow(grip.back, point))
+  front = plane.dot(forward, plane.arrow(grip.back, grip.front))
+  prove ahead == plane.reach(backward, grip.back) - plane.reach(backward, point)
+  prove front - ahead == plane.reach(forward, grip.front) - plane.reach(forward, point)
+  angles.squares_keep_order(ahead, front)
+  calipers.height_is_the_width(grip, outline)
+  squared = Ratio { over: square(ahead), under: squared_distance(grip.from, grip.to) }
+  plane.ratios_are_ordered(squared, grip.exact_squared_length(), lengths.in_units(blank).squared())
 }
 
 proof fn narrower_is_admitted(
@@ -37,6 +53,14 @@ proof fn narrower_is_admitted(
   claim strip.spans(grip.exact_squared_height(), margin)
 
   prove plane.dot(direction, direction) > 0
+
+  calipers.height_is_the_width(grip, outline)
+  stock.spans_what_is_narrower(
+    strip,
+    margin,
+    grip.exact_squared_height(),
+    squared_width_across(outline, direction),
+  )
 }
 
 proof fn narrowest_grip_decides(
@@ -55,6 +79,10 @@ proof fn narrowest_grip_decides(
     placement.wastes_nothing(outline, strips, margin)
 
   grip = placement.measures.narrowest
+  prove every point in outline { lies_along(point, grip, placement.blank.value()) } by {
+    point_is_behind_the_front(grip, outline, placement.blank.value(), point)
+  }
+
   if placement.strip is some(at) {
     prove every point in outline { lies_within(point, grip, strips[at], margin) } by {
       point_is_below_the_top(grip, outline, strips[at], margin, point)

@@ -2,7 +2,8 @@
 // the best over all directions, and the moved outline has the same extent in the moved direction.
 import ../calipers { Grip }
 import ../geometry { Point }
-import ../measures { Measures, is_slimmest, is_smallest, measure }
+import ../lengths
+import ../measures { Measures, is_narrowest, is_shortest, is_slimmest, is_smallest, measure }
 import ../plane {
   Arrow, Ratio, square, area_along, arrow, dot, extent, is_farthest, is_flat, leader, leads, reach,
   side, squared_distance, squared_width_across,
@@ -37,6 +38,7 @@ pub spec fn Motion.moves(self, before: [Point], after: [Point]) -> Bool {
 
 pub spec fn have_same_values(a: Measures, b: Measures) -> Bool {
   a.narrowest.exact_squared_height().equals(b.narrowest.exact_squared_height())
+    and a.narrowest.exact_squared_length().equals(b.narrowest.exact_squared_length())
     and squared_distance(a.longest.from, a.longest.to)
       == squared_distance(b.longest.from, b.longest.to)
     and a.smallest.exact_area().equals(b.smallest.exact_area())
@@ -75,6 +77,13 @@ pub proof fn moving_changes_no_strip(
   true_measures_agree(motion, before, after, a.measures, b.measures)
   calipers.height_is_the_width(a.measures.narrowest, before)
   calipers.height_is_the_width(b.measures.narrowest, after)
+  lengths.equal_squares_round_alike(
+    a.measures.narrowest.exact_squared_length(),
+    a.blank.value(),
+    b.measures.narrowest.exact_squared_length(),
+    b.blank.value(),
+  )
+  a.blank.equals_by_value(b.blank)
   stock.equal_footprints_get_one_strip(
     strips,
     a.footprint(margin),
@@ -97,6 +106,10 @@ proof fn true_measures_agree(
   inverse_moves_back(motion, before, after)
   moved_measures_are_as_good(motion, before, after, a, b)
   moved_measures_are_as_good(inverse(motion), after, before, b, a)
+
+  // With the widths equal, neither part can be shorter along the strip than the other.
+  moved_part_is_as_short(motion, before, after, a.narrowest, b.narrowest)
+  moved_part_is_as_short(inverse(motion), after, before, b.narrowest, a.narrowest)
 
   // With the areas equal, neither short side can be shorter than the other.
   moved_rectangle_is_as_slim(motion, before, after, a.smallest, b.smallest)
@@ -208,6 +221,21 @@ proof fn moved_measures_are_as_good(
   prove motion.turn(across).is_direction() and motion.turn(along).is_direction()
   (from, to) = (a.longest.from, a.longest.to)
   pair_moves(motion, from, to, image(motion, from, after), image(motion, to, after), along)
+}
+
+proof fn moved_part_is_as_short(motion: Motion, before: [Point], after: [Point], a: Grip, b: Grip) {
+  require motion.moves(before, after), is_narrowest(a, before)
+  require is_shortest(a, before), is_shortest(b, after)
+  require a.exact_squared_height().is_at_most(b.exact_squared_height())
+  claim b.exact_squared_length().is_at_most(a.exact_squared_length())
+
+  (across, along) = (a.heading().left(), a.heading())
+  width_and_area_move(motion, before, after, across)
+  width_and_area_move(motion, before, after, along)
+  moved = motion.turn(across)
+  prove moved.is_direction()
+  prove motion.turn(along) == moved.left() or motion.turn(along) == moved.right()
+  angles.half_turn_keeps_width(after, moved)
 }
 
 proof fn moved_rectangle_is_as_slim(
