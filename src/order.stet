@@ -15,30 +15,107 @@ pub data Order {
   left_out: List<Cut>,        // The parts that have no strip.
 }
 
-// All that the order depends on, of one part.
-pub data Demand { blank: Thousandths, count: Count, strip: Size? }
+spec fn Purchase.copies_of(self, part: Int) -> Int {
+  match self {
+    :unused => 0
+    :coil(_, cuts) => rows.copies_in_row(cuts, part)
+    :bars(_, batches) => rows.copies_in_bars(batches, part)
+  }
+}
 
-pub fn demands_of(listed: Job, placements: [Placement]) -> List<Demand> {
+// A coil is as long as its row. Each bar's row and offcut add up to the listed length.
+spec fn Purchase.is_sized_for(self, strip: Strip, sizes: Sizes) -> Bool {
+  match self {
+    :unused => true
+    :coil(length, cuts) => strip.length is none and length.value() == sizes.row_length(cuts)
+    :bars(length, batches) =>
+      strip.length == length and rows.add_up_to(batches, length.value(), sizes)
+  }
+}
+
+// How many copies of a part are wanted, and on which strip.
+data Demand { count: Count, strip: Size? }
+
+spec fn Demand.copies_on(self, strip: Size?) -> Int {
+  if @strip == strip { @count } else { 0 }
+}
+
+fn demands_of(listed: Job, placements: [Placement]) -> List<Demand> {
+  claim result.size == placements.size
+  claim every at, demand in result {
+    demand.strip == placements[at].strip
+      and at < listed.parts.size
+      and demand.count == listed.parts[at].count
+  }
+
   List.filled_by(placements.size, at => Demand {
-    blank: placements[at].blank,
     count: listed.parts[at].count,
     strip: placements[at].strip,
   })
 }
 
 pub fn for_job(listed: Job, placements: [Placement]) -> Order {
-  work_out(demands_of(listed, placements), listed.strips, listed.margin, listed.gap)
+  require placements.size == listed.parts.size
+  claim result.purchases.size == listed.strips.size
+
+  // Rule 7 of NOTES.md: all of a part's copies are on its strip, and none is anywhere else.
+  claim every part, placement in placements {
+    every at, purchase in result.purchases {
+      purchase.copies_of(part) == if placement.strip == at { listed.parts[part].count } else { 0 }
+    }
+  }
+
+  claim every part, placement in placements {
+    rows.copies_in_row(result.left_out, part)
+      == if placement.strip is none { listed.parts[part].count } else { 0 }
+  }
+
+  // Rule 8.
+  spec blanks = placements.map(placement => placement.blank)
+  claim every at, purchase in result.purchases {
+    purchase.is_sized_for(listed.strips[at], Sizes {
+      blanks,
+      margin: listed.margin,
+      gap: listed.gap,
+    })
+  }
+
+  sizes = Sizes {
+    blanks: placements.map(placement => placement.blank),
+    margin: listed.margin,
+    gap: listed.gap,
+  }
+
+  work_out(demands_of(listed, placements), listed.strips, sizes)
 }
 
-fn work_out(demands: [Demand], strips: [Strip], margin: Thousandths, gap: Thousandths) -> Order {
-  sizes = Sizes { blanks: demands.map(demand => demand.blank), margin, gap }
+fn work_out(demands: [Demand], strips: [Strip], sizes: Sizes) -> Order {
+  claim result.purchases.size == strips.size
+  claim every at, purchase in result.purchases { purchase.is_sized_for(strips[at], sizes) }
+  claim every at, purchase in result.purchases {
+    every part, demand in demands { purchase.copies_of(part) == demand.copies_on(at) }
+  }
+
+  claim every part, demand in demands {
+    rows.copies_in_row(result.left_out, part) == demand.copies_on(none)
+  }
+
   purchases = List.filled_by(strips.size, at => buy(strips[at], cuts_for(demands, at), sizes))
   Order { purchases, left_out: cuts_for(demands, none) }
 }
 
 fn cuts_for(demands: [Demand], strip: Size?) -> List<Cut> {
+  claim every part, demand in demands {
+    rows.copies_in_row(result, part) == demand.copies_on(strip)
+  }
+
   var cuts = List<Cut>()
   for part, demand in demands {
+    invariant every other in 0..demands.size {
+      rows.copies_in_row(cuts, other)
+        == if other < part { demands[other].copies_on(strip) } else { 0 }
+    }
+
     if demand.strip == strip { cuts.push(Cut { part, copies: demand.count }) }
   }
 
@@ -46,6 +123,9 @@ fn cuts_for(demands: [Demand], strip: Size?) -> List<Cut> {
 }
 
 fn buy(strip: Strip, take cuts: List<Cut>, sizes: Sizes) -> Purchase {
+  claim result.is_sized_for(strip, sizes)
+  claim every part: Int { result.copies_of(part) == rows.copies_in_row(old cuts, part) }
+
   if cuts.is_empty() { return :unused }
 
   // The sort is stable, so equal blanks stay in the order of their parts.

@@ -2,6 +2,8 @@
 import big { Nat }
 import ./lengths { Thousandths }
 
+part proofs/rows
+
 // Neighboring copies of the part that has this position in the job.
 pub data Cut { part: Size, copies: Size } where copies > 0
 
@@ -11,15 +13,60 @@ pub data Sizes { blanks: List<Thousandths>, margin: Thousandths, gap: Thousandth
 // Consecutive bars with the same contents.
 pub data Batch { bars: Size, cuts: List<Cut>, offcut: Thousandths }
 
+spec fn Sizes.blank(self, part: Int) -> Int {
+  if 0 <= part < @blanks.size { @blanks[part].value() } else { 0 }
+}
+
+// A row takes its blanks, a gap between each two, and two margins.
+pub spec fn Sizes.row_length(self, cuts: [Cut]) -> Int {
+  opaque
+  cuts.sum(cut => cut.copies * @blank(cut.part))
+    + (cuts.sum(cut => cut.copies) - 1) * @gap.value()
+    + 2 * @margin.value()
+}
+
+// An offcut can't be below 0, so none of these bars is overfilled.
+pub spec fn add_up_to(batches: [Batch], length: Int, sizes: Sizes) -> Bool {
+  opaque
+  every batch in batches { batch.length(sizes) == length }
+}
+
+spec fn Batch.length(self, sizes: Sizes) -> Int { sizes.row_length(@cuts) + @offcut.value() }
+
+spec fn Cut.copies_of(self, part: Int) -> Int {
+  if @part == part { @copies } else { 0 }
+}
+
+pub spec fn copies_in_row(cuts: [Cut], part: Int) -> Int { cuts.sum(cut => cut.copies_of(part)) }
+
+spec fn Batch.copies_of(self, part: Int) -> Int {
+  opaque
+  @bars * copies_in_row(@cuts, part)
+}
+
+pub spec fn copies_in_bars(batches: [Batch], part: Int) -> Int {
+  batches.sum(batch => batch.copies_of(part))
+}
+
 // What one more copy adds to a row.
-fn Sizes.pitch(self, part: Size) -> Thousandths { @blanks[part].add(@gap) }
+fn Sizes.pitch(self, part: Size) -> Thousandths {
+  claim result.value() == @blank(part) + @gap.value()
+
+  @blanks[part].add(@gap)
+}
 
 fn times(length: Thousandths, count: Size) -> Thousandths { length.mul(Nat.from_u64(u64(count))) }
 
 // Takes at least one cut.
 pub fn coil_length(cuts: [Cut], sizes: Sizes) -> Thousandths {
+  claim result.value() == sizes.row_length(cuts)
+
   var length = times(sizes.margin, 2)
-  for cut in cuts {
+  for at, cut in cuts {
+    invariant length.value() == sizes.row_length(cuts[..at]) + sizes.gap.value()
+
+    proof row_grows(cuts[..at], cut, sizes)
+    prove cuts[..at + 1] == cuts[..at] + [cut]
     length = length.add(times(sizes.pitch(cut.part), cut.copies))
   }
 
@@ -29,11 +76,21 @@ pub fn coil_length(cuts: [Cut], sizes: Sizes) -> Thousandths {
 // Puts each copy in the earliest bar with room, or else begins another. Each blank has to fit an
 // empty bar. A part adds at most two batches, so the time doesn't depend on the number of copies.
 pub fn fill_bars(wanted: [Cut], length: Thousandths, sizes: Sizes) -> List<Batch> {
+  claim add_up_to(result, length.value(), sizes)
+  claim every part: Int { copies_in_bars(result, part) == copies_in_row(wanted, part) }
+
   // Every copy is charged a gap, so a bar starts with one extra.
   room = length.add(sizes.gap).checked_sub(times(sizes.margin, 2)) else panic("the margins fit")
   var batches = List<Batch>()
-  for cut in wanted {
+  prove sizes.row_length([]) + room.value() == length.value()
+  for at, cut in wanted {
+    invariant add_up_to(batches, length.value(), sizes)
+    invariant every part: Int {
+      copies_in_bars(batches, part) == copies_in_row(wanted[..at], part)
+    }
+
     left = fill_begun(edit batches, cut, sizes)
+    prove add_up_to(batches, length.value(), sizes)
     begin_bars(edit batches, cut.part, left, room, sizes)
   }
 
@@ -42,9 +99,15 @@ pub fn fill_bars(wanted: [Cut], length: Thousandths, sizes: Sizes) -> List<Batch
 
 // Returns how many of the copies found no room.
 fn fill_begun(edit batches: List<Batch>, wanted: Cut, sizes: Sizes) -> Size {
+  claim keep_their_length(old batches, batches, sizes)
+  claim gain(old batches, batches, wanted.part, wanted.copies - result)
+
   pitch = sizes.pitch(wanted.part)
   var left = wanted.copies, at: Size = 0
   while left > 0 and at < batches.size {
+    invariant keep_their_length(old batches, batches, sizes)
+    invariant gain(old batches, batches, wanted.part, wanted.copies - left)
+
     if batches[at].offcut.compare(pitch) >= 0 {
       cut = Cut { part: wanted.part, copies: copies_that_fit(batches[at].offcut, pitch, left) }
       bars = min(batches[at].bars, left / cut.copies)
@@ -65,8 +128,15 @@ fn begin_bars(
   room: Thousandths,
   sizes: Sizes,
 ) {
+  spec length = sizes.row_length([]) + room.value()
+  claim if add_up_to(old batches, length, sizes) { add_up_to(batches, length, sizes) }
+  claim gain(old batches, batches, part, copies)
+
   var left = copies
   while left > 0 {
+    invariant if add_up_to(old batches, length, sizes) { add_up_to(batches, length, sizes) }
+    invariant gain(old batches, batches, part, copies - left)
+
     cut = Cut { part, copies: copies_that_fit(room, sizes.pitch(part), left) }
     var batch = Batch { bars: left / cut.copies, cuts: [], offcut: room }
     batch.add(cut, sizes)
@@ -82,7 +152,10 @@ fn copies_that_fit(room: Thousandths, pitch: Thousandths, wanted: Size) -> Size 
 
 // Adds the cut to the first so many bars of a batch. Any others become the next batch.
 fn cut_from_first(edit batches: List<Batch>, at: Size, bars: Size, cut: Cut, sizes: Sizes) {
-  others = batches[at].bars - bars
+  claim keep_their_length(old batches, batches, sizes)
+  claim gain(old batches, batches, cut.part, bars * cut.copies)
+
+  others: Size = batches[at].bars - bars
   if others > 0 {
     batches.insert(at + 1, Batch { ..batches[at], bars: others })
   }
@@ -92,6 +165,12 @@ fn cut_from_first(edit batches: List<Batch>, at: Size, bars: Size, cut: Cut, siz
 }
 
 fn Batch.add(edit self, cut: Cut, sizes: Sizes) {
+  claim @length(sizes) == (old self).length(sizes)
+  claim every part: Int {
+    @copies_of(part) == (old self).copies_of(part) + @bars * cut.copies_of(part)
+  }
+
+  proof row_grows(@cuts, cut, sizes)
   @offcut = @offcut.checked_sub(times(sizes.pitch(cut.part), cut.copies)) else panic("the cut fits")
   @cuts.push(cut)
 }
