@@ -41,11 +41,10 @@ spec fn Demand.copies_on(self, strip: Size?) -> Int {
 }
 
 fn demands_of(listed: Job, placements: [Placement]) -> List<Demand> {
+  require placements.size == listed.parts.size
   claim result.size == placements.size
   claim every at, demand in result {
-    demand.strip == placements[at].strip
-      and at < listed.parts.size
-      and demand.count == listed.parts[at].count
+    demand.strip == placements[at].strip and demand.count == listed.parts[at].count
   }
 
   List.filled_by(placements.size, at => Demand {
@@ -132,4 +131,25 @@ fn buy(strip: Strip, take cuts: List<Cut>, sizes: Sizes) -> Purchase {
   cuts.sort_with((a, b) => sizes.blanks[a.part].compare(sizes.blanks[b.part]) > 0)
   length = strip.length else return :coil(rows.coil_length(cuts, sizes), cuts)
   :bars(length, rows.fill_bars(cuts, length, sizes))
+}
+
+pub spec fn have_same_stock(a: Job, b: Job) -> Bool {
+  a.strips == b.strips and a.margin == b.margin and a.gap == b.gap
+}
+
+pub proof fn outlines_are_ignored(a: Job, for_a: [Placement], b: Job, for_b: [Placement]) {
+  require have_same_stock(a, b), a.parts.size == b.parts.size
+  require for_a.size == a.parts.size, for_b.size == b.parts.size
+  require every at in 0..a.parts.size {
+    a.parts[at].count == b.parts[at].count
+      and for_a[at].blank == for_b[at].blank
+      and for_a[at].strip == for_b[at].strip
+  }
+
+  claim if for_job(a, for_a) returns first and for_job(b, for_b) returns second { first == second }
+
+  prove for_a.map(placement => placement.blank) == for_b.map(placement => placement.blank)
+  prove if demands_of(a, for_a) returns first and demands_of(b, for_b) returns second {
+    first == second
+  }
 }

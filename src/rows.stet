@@ -89,8 +89,9 @@ pub fn fill_bars(wanted: [Cut], length: Thousandths, sizes: Sizes) -> List<Batch
       copies_in_bars(batches, part) == copies_in_row(wanted[..at], part)
     }
 
+    spec before = batches
     left = fill_begun(edit batches, cut, sizes)
-    prove add_up_to(batches, length.value(), sizes)
+    proof still_add_up(before, batches, length.value(), sizes)
     begin_bars(edit batches, cut.part, left, room, sizes)
   }
 

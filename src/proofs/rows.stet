@@ -1,10 +1,17 @@
 // What a step in filling the bars keeps, and what it adds.
 part of rows
 
+// No bar has a length that none had before.
 spec fn keep_their_length(before: [Batch], after: [Batch], sizes: Sizes) -> Bool {
-  every length: Int {
-    if add_up_to(before, length, sizes) { add_up_to(after, length, sizes) }
+  opaque
+  every batch in after {
+    any had in before { had.length(sizes) == batch.length(sizes) }
   }
+}
+
+proof fn still_add_up(before: [Batch], after: [Batch], length: Int, sizes: Sizes) {
+  require keep_their_length(before, after, sizes), add_up_to(before, length, sizes)
+  claim add_up_to(after, length, sizes)
 }
 
 // The bars gain this many copies of one part, and no other part's number changes.

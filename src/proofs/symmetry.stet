@@ -2,8 +2,10 @@
 // the best over all directions, and the moved outline has the same extent in the moved direction.
 import ../calipers { Grip }
 import ../geometry { Point }
+import ../job { Job }
 import ../lengths
 import ../measures { Measures, is_narrowest, is_shortest, is_slimmest, is_smallest, measure }
+import ../order
 import ../plane {
   Arrow, Ratio, square, area_along, arrow, dot, extent, is_farthest, is_flat, leader, leads, reach,
   side, squared_distance, squared_width_across,
@@ -91,6 +93,44 @@ pub proof fn moving_changes_no_strip(
     a.strip,
     b.strip,
   )
+}
+
+// Each part may be moved in its own way.
+pub proof fn moving_changes_no_order(
+  motions: [Motion],
+  a: Job,
+  for_a: [Placement],
+  b: Job,
+  for_b: [Placement],
+) {
+  require order.have_same_stock(a, b), a.parts.size == motions.size, b.parts.size == motions.size
+  require for_a.size == motions.size, for_b.size == motions.size
+  require every at, motion in motions {
+    motion.moves(a.parts[at].outline, b.parts[at].outline)
+      and a.parts[at].count == b.parts[at].count
+      and for_a[at].follows_the_rules(a.parts[at].outline, a.strips, a.margin.value())
+      and for_b[at].follows_the_rules(b.parts[at].outline, b.strips, b.margin.value())
+  }
+
+  claim if order.for_job(a, for_a) returns first and order.for_job(b, for_b) returns second {
+    first == second
+  }
+
+  prove every at in 0..motions.size {
+    for_a[at].blank == for_b[at].blank and for_a[at].strip == for_b[at].strip
+  } by {
+    moving_changes_no_strip(
+      motions[at],
+      a.parts[at].outline,
+      b.parts[at].outline,
+      a.strips,
+      a.margin.value(),
+      for_a[at],
+      for_b[at],
+    )
+  }
+
+  order.outlines_are_ignored(a, for_a, b, for_b)
 }
 
 proof fn true_measures_agree(
