@@ -209,6 +209,23 @@ pub fn check(report: Str, name: Str, outline: [Point], stock: Stock) {
   check_turn(lines[5], width, outline)
 }
 
+// Laid by the edge that the report's turn names, the part is as short as its width allows, and the
+// blank is that length rounded up.
+pub fn check_blank(line: Str, report: Str, outline: [Point]) {
+  (_, some(rest)) = report.lines()[5].cut(',') else panic("expected a comma")
+  laid = read_edge(read_blanks(rest, "to lay edge $ along the strip")[0], outline).frame(outline)
+  for other in rulers(outline).map(ruler => ruler.frame(outline)) {
+    expect laid.height.compare(other.height) < 0 or laid.length.compare(other.length) <= 0
+  }
+
+  (units, after) = read_blanks(line, "blank $ long, count 1")[0].cut('.')
+  places = after else ""
+  expect places.size <= 3 and after != "" and not places.ends_with("0")
+  blank = read_decimal("{units}.{places.pad_end(3, '0')}")
+  expect blank.squared().compare(laid.length) >= 0
+  expect Exact { ..blank, over: blank.over.sub_int(1) }.squared().compare(laid.length) < 0
+}
+
 // Returns the two widths, with this many decimal places, that are just short of the outline's and
 // just enough for it. One that would be 0 is left out.
 pub fn close_widths(outline: [Point], places: Size) -> List<Text> {

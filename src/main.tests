@@ -4,6 +4,7 @@ import tasks
 import server/scenarios { CommandResult, run_command, start_command }
 import ./audit
 import ./geometry { Point, max_coordinate }
+import ./order_model { Shop }
 import ./samples { Sketch, drawn, points, written }
 
 const shop: Str = embed "../examples/shop.job"
@@ -126,6 +127,11 @@ fn audit_job(outlines: [List<Point>], edit rng: random.Rng) {
   reports = ran.stdout.split_text("\n\n").filter(report => not report.is_empty())
   expect reports.size == parts.size
   for at, outline in parts { audit.check(reports[at], "p{at}", outline, stock) }
+
+  ordered = run_command("--order", input: lines.join("\n")).stdout.lines()
+  blanks = ordered.filter(line => line.starts_with("  blank"))
+  expect blanks.size == parts.size
+  for at, outline in parts { audit.check_blank(blanks[at], reports[at], outline) }
 }
 
 type Sketches = List<Sketch> where it.size <= 3 and it.all(sketch => sketch.size <= 10)
@@ -455,4 +461,15 @@ test "a million of the longest part add up exactly" with scenarios {
       beam x1000000
     """
   expect_order(input, 0, expected)
+}
+
+test "the order matches the model" (sample: Shop) with scenarios {
+  expected = sample.order()
+  with_tool(() => {
+    ran = run_command("--order", input: sample.job())
+    lines = ran.stdout.lines()
+    last_blank = lines.find_last_where(line => line.starts_with("  blank")) else -1
+    expect lines[last_blank + 1..] == expected.lines()
+    expect ran.exit_code == if expected.contains("not ordered") { 1 } else { 0 }
+  })
 }
