@@ -70,7 +70,6 @@ proof fn rounding_keeps_order(a: Ratio, root_a: Int, b: Ratio, root_b: Int) {
 
   if root_b < root_a {
     (enough, short) = (in_units(root_b).squared(), in_units(root_a - 1).squared())
-    plane.ratios_are_ordered(a, b, enough)
     plane.ratios_are_ordered(a, enough, short)
   }
 }

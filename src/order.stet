@@ -147,9 +147,4 @@ pub proof fn outlines_are_ignored(a: Job, for_a: [Placement], b: Job, for_b: [Pl
   }
 
   claim if for_job(a, for_a) returns first and for_job(b, for_b) returns second { first == second }
-
-  prove for_a.map(placement => placement.blank) == for_b.map(placement => placement.blank)
-  prove if demands_of(a, for_a) returns first and demands_of(b, for_b) returns second {
-    first == second
-  }
 }

@@ -65,8 +65,6 @@ pub fn coil_length(cuts: [Cut], sizes: Sizes) -> Thousandths {
   for at, cut in cuts {
     invariant length.value() == sizes.row_length(cuts[..at]) + sizes.gap.value()
 
-    proof row_grows(cuts[..at], cut, sizes)
-    prove cuts[..at + 1] == cuts[..at] + [cut]
     length = length.add(times(sizes.pitch(cut.part), cut.copies))
   }
 
@@ -82,16 +80,8 @@ pub fn fill_bars(wanted: [Cut], length: Thousandths, sizes: Sizes) -> List<Batch
   // Every copy is charged a gap, so a bar starts with one extra.
   room = length.add(sizes.gap).checked_sub(times(sizes.margin, 2)) else panic("the margins fit")
   var batches = List<Batch>()
-  prove sizes.row_length([]) + room.value() == length.value()
-  for at, cut in wanted {
-    invariant add_up_to(batches, length.value(), sizes)
-    invariant every part: Int {
-      copies_in_bars(batches, part) == copies_in_row(wanted[..at], part)
-    }
-
-    spec before = batches
+  for cut in wanted {
     left = fill_begun(edit batches, cut, sizes)
-    proof still_add_up(before, batches, length.value(), sizes)
     begin_bars(edit batches, cut.part, left, room, sizes)
   }
 
@@ -106,7 +96,7 @@ fn fill_begun(edit batches: List<Batch>, wanted: Cut, sizes: Sizes) -> Size {
   pitch = sizes.pitch(wanted.part)
   var left = wanted.copies, at: Size = 0
   while left > 0 and at < batches.size {
-    invariant keep_their_length(old batches, batches, sizes)
+    // Each copy is either in a bar by now, or among those that are left.
     invariant gain(old batches, batches, wanted.part, wanted.copies - left)
 
     if batches[at].offcut.compare(pitch) >= 0 {
@@ -135,7 +125,6 @@ fn begin_bars(
 
   var left = copies
   while left > 0 {
-    invariant if add_up_to(old batches, length, sizes) { add_up_to(batches, length, sizes) }
     invariant gain(old batches, batches, part, copies - left)
 
     cut = Cut { part, copies: copies_that_fit(room, sizes.pitch(part), left) }

@@ -134,8 +134,6 @@ pub fn choose(strips: [Strip], need: Need) -> Size? {
 pub proof fn spans_what_is_narrower(strip: Strip, margin: Int, narrow: Ratio, wide: Ratio) {
   require narrow.under > 0, wide.under > 0, narrow.is_at_most(wide), strip.spans(wide, margin)
   claim strip.spans(narrow, margin)
-
-  plane.ratios_are_ordered(narrow, wide, strip.clear_width(margin).squared())
 }
 
 proof fn narrower_of_two(chosen: Strip?, next: Strip, strips: [Strip], part: Footprint) {

@@ -293,7 +293,6 @@ proof fn parallel_measures_are_equal(
   area_is_a_product(corners, outline, direction, direction)
   area_is_a_product(corners, outline, direction, other)
   parallel_products_are_equal(across, aside, direction, other)
-  parallel_products_are_equal(across, across, direction, other)
 }
 
 // If the rectangle in this direction has no more area than `floor`, it's at least `side` across.
@@ -387,14 +386,10 @@ proof fn width_ignores_length(
   require wraps(corners, outline), u.is_direction(), point_one_way(u, v, third)
   claim squared_width_across(outline, v).is_at_most(squared_width_across(outline, u))
 
-  across = gap(corners, u)
   opposites.contacts_change_at_edges(corners, outline, u)
   covers_any_length(same_contacts(corners, u), u, v, third)
   opposites.extent_is_linear(corners, outline, u, u)
   opposites.extent_is_linear(corners, outline, u, v)
-  prove squared_width_across(outline, u) == product_at(across, across, u)
-  prove squared_width_across(outline, v) == product_at(across, across, v)
-  parallel_products_are_equal(across, across, u, v)
 }
 
 // A direction of least width is parallel to the end of its sector, where a jaw lies on an edge.
@@ -427,15 +422,5 @@ pub proof fn least_length_is_at_an_edge(
     width_ignores_length(corners, outline, direction, flush, sector.first)
     width_ignores_length(corners, outline, direction.left(), flush.left(), sector.first.left())
     prove dot(flush, flush) > 0 and dot(direction, direction) > 0
-    plane.ratios_are_ordered(
-      squared_width_across(outline, flush),
-      squared_width_across(outline, direction),
-      width,
-    )
-    plane.ratios_are_ordered(
-      length,
-      squared_width_across(outline, flush.left()),
-      squared_width_across(outline, direction.left()),
-    )
   }
 }

@@ -19,20 +19,9 @@ proof fn heights_are_ordered(a: Grip, b: Grip, c: Grip) {
   claim is_no_higher(a, c)
 
   edge_has_a_length(a)
-  edge_has_a_length(b)
-  edge_has_a_length(c)
   (low, middle, high) =
     (a.exact_squared_height(), b.exact_squared_height(), c.exact_squared_height())
   plane.ratios_are_ordered(low, middle, high)
-  if high.is_at_most(low) {
-    plane.ratios_are_ordered(middle, high, low)
-    plane.ratios_are_ordered(high, low, middle)
-    plane.ratios_are_ordered(
-      a.exact_squared_length(),
-      b.exact_squared_length(),
-      c.exact_squared_length(),
-    )
-  }
 }
 
 proof fn lower_of_two(best: Grip, next: Grip, grips: [Grip]) {
@@ -78,7 +67,6 @@ proof fn higher_grip_is_no_shorter(best: Grip, grip: Grip, outline: [Point]) {
 
   calipers.jaws_make_the_rectangle(grip, outline)
   calipers.height_is_the_width(grip, outline)
-  angles.half_turn_keeps_width(outline, grip.heading())
   angles.half_turn_keeps_width(outline, grip.heading().left())
 }
 
@@ -89,10 +77,8 @@ proof fn lowest_grip_is_shortest(corners: [Point], outline: [Point], grips: [Gri
 
   (width, length) = (best.exact_squared_height(), best.exact_squared_length())
   calipers.jaws_make_the_rectangle(best, outline)
-  calipers.height_is_the_width(best, outline)
   prove every at in 0..grips.size { grips[at].exact_squared_height().over > 0 } by {
     rectangle_has_an_area(corners, outline, grips[at], at)
-    area_needs_a_height(grips[at])
   }
 
   prove every at in 0..corners.size {
@@ -108,11 +94,6 @@ proof fn lowest_grip_is_shortest(corners: [Point], outline: [Point], grips: [Gri
   } by {
     angles.least_length_is_at_an_edge(corners, outline, width, length, direction)
   }
-}
-
-proof fn area_needs_a_height(grip: Grip) {
-  require grip.exact_area().over > 0
-  claim grip.exact_squared_height().over > 0
 }
 
 // Orders rectangles by their areas, and then by their short sides.

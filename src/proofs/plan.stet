@@ -36,9 +36,6 @@ proof fn point_is_behind_the_front(grip: Grip, outline: [Point], blank: Int, poi
   prove ahead == plane.reach(backward, grip.back) - plane.reach(backward, point)
   prove front - ahead == plane.reach(forward, grip.front) - plane.reach(forward, point)
   angles.squares_keep_order(ahead, front)
-  calipers.height_is_the_width(grip, outline)
-  squared = Ratio { over: square(ahead), under: squared_distance(grip.from, grip.to) }
-  plane.ratios_are_ordered(squared, grip.exact_squared_length(), lengths.in_units(blank).squared())
 }
 
 proof fn narrower_is_admitted(
@@ -53,14 +50,6 @@ proof fn narrower_is_admitted(
   claim strip.spans(grip.exact_squared_height(), margin)
 
   prove plane.dot(direction, direction) > 0
-
-  calipers.height_is_the_width(grip, outline)
-  stock.spans_what_is_narrower(
-    strip,
-    margin,
-    grip.exact_squared_height(),
-    squared_width_across(outline, direction),
-  )
 }
 
 proof fn narrowest_grip_decides(

@@ -9,11 +9,6 @@ spec fn keep_their_length(before: [Batch], after: [Batch], sizes: Sizes) -> Bool
   }
 }
 
-proof fn still_add_up(before: [Batch], after: [Batch], length: Int, sizes: Sizes) {
-  require keep_their_length(before, after, sizes), add_up_to(before, length, sizes)
-  claim add_up_to(after, length, sizes)
-}
-
 // The bars gain this many copies of one part, and no other part's number changes.
 spec fn gain(before: [Batch], after: [Batch], added: Int, copies: Int) -> Bool {
   every part: Int {

@@ -258,7 +258,6 @@ proof fn moved_measures_are_as_good(
   (across, along) = (a.narrowest.heading().left(), a.smallest.heading())
   width_and_area_move(motion, before, after, across)
   width_and_area_move(motion, before, after, along)
-  prove motion.turn(across).is_direction() and motion.turn(along).is_direction()
   (from, to) = (a.longest.from, a.longest.to)
   pair_moves(motion, from, to, image(motion, from, after), image(motion, to, after), along)
 }
@@ -273,8 +272,6 @@ proof fn moved_part_is_as_short(motion: Motion, before: [Point], after: [Point],
   width_and_area_move(motion, before, after, across)
   width_and_area_move(motion, before, after, along)
   moved = motion.turn(across)
-  prove moved.is_direction()
-  prove motion.turn(along) == moved.left() or motion.turn(along) == moved.right()
   angles.half_turn_keeps_width(after, moved)
 }
 
