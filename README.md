@@ -2,10 +2,11 @@
 
 Measures each part's narrowest width, longest span and smallest enclosing rectangle at any angle,
 and picks the narrowest stock strip that holds it. Every comparison is exact, so a part that fits
-with nothing to spare is accepted.
+with nothing to spare is accepted. With `--order`, it also works out how much stock to buy.
 
     stet build
     tmp/main examples/shop.job
+    tmp/main --order examples/order.job
 
 With no file, or with `-`, it reads standard input:
 
@@ -21,12 +22,49 @@ With no file, or with `-`, it reads standard input:
 
 | Line | Meaning |
 |-|-|
-| `strip NAME WIDTH` | A strip in stock. Its width is above 0, and may be a decimal, such as 12.7. |
+| `strip NAME WIDTH` | A strip that's sold as an endless coil. Its width is above 0, and may be a decimal, such as 12.7. |
+| `strip NAME WIDTH LENGTH` | A strip that's sold in bars of that length, which is above 0. |
 | `part NAME X,Y X,Y X,Y ...` | An outline's corners, in any order and not all on one line. They're whole numbers from -10^18 to 10^18. |
+| `count PART N` | N copies of a listed part, in digits, from 1 to 1000000. Otherwise there's one. |
+| `margin M` | Kept clear along both sides and at both ends of all stock. Otherwise 0. |
+| `gap G` | Left between neighboring copies. Otherwise 0. |
+
+LENGTH, M and G have at most three decimal places. A job has at most one margin, one gap, and one
+count for each part.
 
 Lines come in any order, and all use one unit. A word that begins with `#` starts a comment. A name
 is one word, and no two strips, or two parts, may share one. A part's name can't have a comma, so
 that a corner is never taken for the name.
+
+## Choosing a strip
+
+A part is laid at its least width. If several edges give that width, it's laid by the one that makes
+it shortest along the strip. That length, rounded up to a thousandth, is its *blank*.
+
+A strip holds the part if the width plus two margins is at most WIDTH and, for bars, the blank plus
+two margins is at most LENGTH. The narrowest such strip wins, and then the first listed.
+
+**No other angle is tried for a short bar.** A part that's 24 by 50 gets `no listed strip is both
+wide and long enough` from a bar that's 50 wide and 24 long, though it would fit crosswise.
+
+## The order
+
+`--order` ends each part's block with its blank and count, and adds a block for each strip that's
+used. Parts with no strip come last.
+
+    order narrow (27 wide): 3 bars of 200
+      2 bars: wedge x3, tab x1; offcut 11
+      1 bar: wedge x1, tab x1; offcut 115
+
+    order thin (8 wide): 49.616 of coil
+      hook x4
+
+    not ordered: plate x2, rail x1
+
+Copies lie in one row, without nesting. A row takes its blanks, a gap between each two, and two
+margins, and the offcut is the rest of the bar. The longest blanks go first, and ties go in the order
+of their `part` lines. Each copy goes in the earliest bar with room, which doesn't always take the
+fewest bars.
 
 ## The report
 
@@ -49,18 +87,28 @@ that a corner is never taken for the name.
 These hold for every job, once it has been read, and for the exact values, before they're written
 out. "Any angle" means every direction that two whole numbers of any size can give.
 
-- No corner sticks out of the chosen strip, when the edge that gives the width lies along its side.
-- If a listed strip holds a part at any angle, the part gets a listed strip that's no wider. Of
-  strips with one width, it gets the first.
+- No corner enters a side margin of the chosen strip or sticks out of its blank, when the edge that
+  gives the width lies along one margin. A chosen bar has room for the blank and two margins.
+- If, inside its margins, a listed strip is wide enough at any angle and long enough for the blank,
+  the part gets a listed strip that's no wider. Of such strips with one width, it gets the first.
+- At no angle that gives the least width is the part shorter than as it's laid.
 - The width is the least at any angle, the span is the greatest distance between two corners, and no
   enclosing rectangle at any angle has less area, or the same area and a shorter side. The corners
   found are the part's own, and give those measures.
 - Shifting a part, or mirroring it in an axis or a diagonal, changes none of its width, its span, its
-  rectangle's area and sides, its strip, or whether it has an area.
+  rectangle's area and sides, its blank, its strip, the order, or whether it has an area.
+- Every copy of a part that has a strip is ordered exactly once, on that strip. Every copy of any
+  other part is listed as not ordered.
+- Each bar's blanks, gaps, margins and offcut add up to its listed length, so none is overfilled. A
+  coil is exactly as long as its blanks, gaps and margins.
 - A job is refused for a part with no area if, and only if, some part's corners all lie on one line.
 - Measuring a part always ends, and can't overflow or crash, given enough memory and stack.
 
-src/plan.stet and src/proofs/symmetry.stet state those claims, in the terms of src/plane.stet.
+The blank's square root comes from a library routine that isn't proved. So that it's rounded up to
+the right thousandth is checked on every call, and the program would stop if it weren't.
+
+src/plan.stet, src/order.stet and src/proofs/symmetry.stet state those claims, in the terms of
+src/plane.stet and src/rows.stet.
 
 Less is proved of the code around them:
 
@@ -75,9 +123,12 @@ Less is proved of the code around them:
 
 ## What's only tested
 
-- The rest of reading: splitting lines and words, names, comments, refusing a width of 0, putting
-  each strip and part in the job, and counting lines. So it's only tested that every mistake is
-  found, and reported with its own line.
+- The rest of reading: splitting lines and words, names, comments, counts, the limit of three
+  places, refusing a width or length of 0, putting each entry in the job, and counting lines. So it's
+  only tested that every mistake is found, and reported with its own line.
+- Which bar each copy goes in, which bars share a line, that ordering ends without a crash, and the
+  order's text. Generated jobs are compared with a model that places one copy at a time.
+- Which reason is given for a part that has no strip.
 - The report's text: that each part gets its own block, which corners and figures go where, their
   rounding, "nothing to spare", and the turn in degrees. src/audit.tests reads all of that back from
   the printed report, turns the drawn part by the printed angle, and compares it with a search of
@@ -85,6 +136,8 @@ Less is proved of the code around them:
 - The exit codes for a wrong command line and a closed pipe.
 - Which corners are named when several give the same measure, on a few examples.
 - Speed. An outline of n corners takes time in proportion to n log n. The tests run 200,000 corners,
-  and by hand two million took about a second. Each part is compared with each strip.
+  and by hand two million took about a second. Each part is compared with each strip. Ordering
+  10,000 parts takes under a second, whatever their counts. That time grows with the square of the
+  number of parts on one kind of bar, and 50,000 took about 10 seconds.
 
 Outside of measuring, an index or a sum that the compiler couldn't prove safe is checked at run time.
