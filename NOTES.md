@@ -2,10 +2,12 @@
 
 ## Open questions
 
-- **Should a part be tilted to fit a short bar?** No other angle is tried, as the owner asked, so a
-  part can be turned away from a wide, short bar that would hold it crosswise.
-- **May a refusal's wording change?** Old jobs are to print the same. That's taken to mean their
-  reports: the messages for an unknown keyword and a malformed `strip` line now give the new forms.
+- **What should `--whole-degrees` do when the rounded turn doesn't fit?** The ticket rounds every
+  turn, but that can break rule 1: the wedge `0,0 40,0 0,30` fits a strip of 24, and is about 24.07
+  wide once it's turned by 37 degrees. Rule 1 is kept, so such a part keeps its exact `turn` line,
+  which a whole-degree table can't use. With `--order` that's most tilted rectangles, since a blank
+  has no length to spare. A wider strip or a longer blank would let them be rounded, but would cost
+  stock, and change rule 2 and the order.
 
 ## Rules that must always hold
 
@@ -29,6 +31,10 @@
   along the strip, compared before rounding.
 - Any other tie between corners goes to the first edge of the hull, counting counterclockwise from
   its leftmost corner (the lowest, if there are two). So a mirrored part may name other corners.
+- `--whole-degrees` rounds the true turn, and not its three printed places, so 36.4996 gives 36.
+- It leaves a part's `turn` line as it is without the option if, at the rounded turn, the part would
+  be too wide for its strip or too long for its bar, inside the margins, or, with `--order`, longer
+  than its blank. A part that has no strip is always rounded. No other line changes.
 - Of strips with the same width, the one that's listed first is chosen.
 - If a job has several mistakes, only one is reported: the first line that can't be read, or else
   the first count that names no listed part, or else the first part with no area.
