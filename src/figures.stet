@@ -1,10 +1,10 @@
-// Writes numbers for the report. One that has been rounded begins with ~. Nothing here decides a
-// measure or a strip.
+// Writes numbers for the report. One that's rounded to three places begins with ~. Nothing here
+// decides a measure or a strip.
 import big { Nat }
 import ./fraction { Fraction }
 import ./geometry { Vector }
 import ./lengths { Thousandths }
-import ./plane { Arrow }
+import ./turns { Turn, WholeTurn, leveling }
 
 const places = 3
 
@@ -42,30 +42,19 @@ fn quotient(dividend: Nat, divisor: Nat) -> Nat {
   (dividend.div_rem(divisor) else panic("a denominator and its factors aren't 0")).quotient
 }
 
-// A turn of at most a right angle, whose tangent is rise / run.
-data Turn { run: Int, rise: Int, is_clockwise: Bool }
-
-// The arrow also grows, by a factor that doesn't depend on it.
-spec fn Turn.applied_to(self, arrow: Arrow) -> Arrow {
-  sine = if @is_clockwise { -@rise } else { @rise }
-  Arrow { x: arrow.x * @run - arrow.y * sine, y: arrow.x * sine + arrow.y * @run }
-}
-
-// Returns the least turn that makes an edge parallel to the x axis. An upright edge turns
-// clockwise.
-fn leveling(edge: Vector) -> Turn {
-  claim result.run >= 0, result.rise >= 0
-  claim result.applied_to(plane.of(edge)).y == 0
-  claim if plane.of(edge).is_direction() { result.applied_to(plane.of(edge)).x != 0 }
-
-  is_clockwise = edge.x == 0 or (edge.x > 0) == (edge.y > 0)
-  Turn { run: edge.x.abs(), rise: edge.y.abs(), is_clockwise }
-}
-
 pub fn turn_to_level(edge: Vector) -> Text {
   turn = leveling(edge)
   if turn.rise == 0 { return "none" }
-  "{degrees(turn)} degrees {if turn.is_clockwise { "clockwise" } else { "counterclockwise" }}"
+  "{degrees(turn)} degrees {direction(turn.is_clockwise)}"
+}
+
+pub fn whole_turn(turn: WholeTurn) -> Text {
+  if turn.degrees == 0 { return "none" }
+  "{turn.degrees.with_noun("degree", "degrees")} {direction(turn.is_clockwise)}"
+}
+
+fn direction(is_clockwise: Bool) -> Str {
+  if is_clockwise { "clockwise" } else { "counterclockwise" }
 }
 
 fn degrees(turn: Turn) -> Text {

@@ -40,3 +40,14 @@ test "a turn is exact only if the slope is, however long the edge" {
   expect turn_to_level(Vector { x: -1, y: far }) == "~90.000 degrees counterclockwise"
   expect turn_to_level(Vector { x: 4 << 58, y: 3 << 58 }) == "~36.870 degrees clockwise"
 }
+
+fn rounded(x: Int, y: Int) -> Text { whole_turn(leveling(Vector { x, y }).rounded()) }
+
+test "a whole turn has no mark, and keeps its direction unless it's none" {
+  expect rounded(4, 3) == "37 degrees clockwise"
+  expect rounded(300, -4) == "1 degree counterclockwise"
+  expect rounded(300, each(-2, 0, 2)) == "none"
+  expect rounded(5, -5) == "45 degrees counterclockwise"
+  expect rounded(each(0, 2), 300) == "90 degrees clockwise"
+  expect rounded(-2, 300) == "90 degrees counterclockwise"
+}
