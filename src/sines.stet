@@ -10,6 +10,8 @@ pub const scale = Integer.from_int(10).pow(60)
 // The true value is from `low` to `high`.
 pub data Bounds { low: Integer, high: Integer }
 
+pub fn Bounds.negated(self) -> Bounds { Bounds { low: @high.neg(), high: @low.neg() } }
+
 pub fn sine(angle: HalfDegrees) -> Bounds { sines[angle] }
 
 pub fn cosine(angle: HalfDegrees) -> Bounds { sines[180 - angle] }

@@ -94,7 +94,7 @@ pub fn Strip.is_too_short(self, need: Need) -> Bool {
   @length is some(bar) and bar.compare(need.blank.add(need.margin).add(need.margin)) < 0
 }
 
-fn Strip.holds(self, need: Need) -> Bool {
+pub fn Strip.holds(self, need: Need) -> Bool {
   claim result == @admits(need.footprint())
 
   @is_wide_enough(need) and not @is_too_short(need)

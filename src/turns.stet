@@ -1,7 +1,7 @@
 // The turn that lays an edge along the strip, exactly or to a whole degree.
 import ./geometry { Vector }
 import ./plane { Arrow }
-import ./sines { HalfDegrees, cosine, sine }
+import ./sines { Bounds, HalfDegrees }
 
 // A turn of at most a right angle, whose tangent is rise / run.
 pub data Turn { run: Int, rise: Int, is_clockwise: Bool }
@@ -26,6 +26,17 @@ pub fn leveling(edge: Vector) -> Turn {
 pub type Degrees = Int where 0 <= it <= 90
 pub data WholeTurn { degrees: Degrees, is_clockwise: Bool }
 
+pub fn WholeTurn.cosine(self) -> Bounds { sines.cosine(2 * @degrees) }
+
+// It's below 0 for a clockwise turn.
+pub fn WholeTurn.sine(self) -> Bounds {
+  unsigned = sines.sine(2 * @degrees)
+  if @is_clockwise { unsigned.negated() } else { unsigned }
+}
+
+// None, 45 and 90 are the only whole degrees that a slope between grid points can give.
+pub fn Turn.is_whole(self) -> Bool { @rise == 0 or @rise == @run or @run == 0 }
+
 // No slope is a whole degree and a half, so there are no ties.
 pub fn Turn.rounded(self) -> WholeTurn {
   var degrees: Degrees = 0
@@ -35,5 +46,5 @@ pub fn Turn.rounded(self) -> WholeTurn {
 
 // The bounds are so close that no slope between grid points falls inside them, as a test shows.
 fn Turn.is_beyond(self, angle: HalfDegrees) -> Bool {
-  cosine(angle).low.mul_int(@rise).compare(sine(angle).high.mul_int(@run)) > 0
+  sines.cosine(angle).low.mul_int(@rise).compare(sines.sine(angle).high.mul_int(@run)) > 0
 }

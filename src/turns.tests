@@ -18,7 +18,7 @@ test "it's the true turn that's rounded, and not its three places" {
 // A continued fraction gives the slopes that come closest to an angle, by turns under and over it.
 test "the slopes that are closest to each half degree are rounded the right way" {
   for below in 0..90 {
-    (up, across) = (sine(2 * below + 1), cosine(2 * below + 1))
+    (up, across) = (sines.sine(2 * below + 1), sines.cosine(2 * below + 1))
     var over = up.low, under = copy across.high, is_over = false
     var slope: (i128, i128) = (0, 1), earlier: (i128, i128) = (1, 0)
     loop {
