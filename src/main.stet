@@ -1,11 +1,12 @@
-// calipers [--order] [FILE]
+// calipers [--order] [--whole-degrees] [FILE]
 //
 // Reads a job from the file or from standard input, and prints each part's measures and strip.
-// With --order, it also prints what to buy.
+// With --order, it also prints what to buy. With --whole-degrees, it rounds the turns.
 import cli
 import io
 import system
 import ./job { Job, Mistake }
+import ./leeway
 import ./order
 import ./plan { Placement }
 import ./report
@@ -16,7 +17,8 @@ import ./report
 // part fits no strip.
 data Options {
   file: cli.FileOrDash?,
-  order: Bool,  // also say how much stock to order, and what to cut from it
+  order: Bool,          // also say how much stock to order, and what to cut from it
+  whole_degrees: Bool,  // round each turn to a whole degree, unless the part would then not fit
 }
 
 Options is cli.Cli { file as "FILE" }
@@ -41,15 +43,21 @@ fn read_job(file: cli.FileOrDash?) -> Job {
   reader.finish()
 }
 
-fn print_report(listed: Job, placements: [Placement], with_order: Bool) {
+fn print_report(listed: Job, placements: [Placement], options: Options) {
   io.with_stdout(add => {
     for at, part in listed.parts {
       if at > 0 { add("\n") }
-      add(report.describe(part.name, placements[at], listed))
-      if with_order { add(report.blank_line(placements[at], part.count)) }
+      rounded = if options.whole_degrees {
+        leeway.whole_turn(part.outline, placements[at], listed, options.order)
+      } else {
+        none
+      }
+
+      add(report.describe(part.name, placements[at], listed, rounded))
+      if options.order { add(report.blank_line(placements[at], part.count)) }
     }
 
-    if with_order {
+    if options.order {
       add(report.describe_order(order.for_job(listed, placements), listed))
     }
   })
@@ -86,7 +94,7 @@ fn main() -> u8 {
   options = cli.read<Options>("calipers") catch e { return cli.report(e) }
   listed = read_job(options.file) catch e { return stop(:bad_input, "{e}") }
   placements = plan.place_all(listed) catch e { return stop(:bad_input, "{e}") }
-  print_report(listed, placements, options.order) catch e {
+  print_report(listed, placements, options) catch e {
     return stop(:output_lost, "the output is incomplete: {e}")
   }
 

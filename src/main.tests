@@ -473,3 +473,100 @@ test "the order matches the model" (sample: Shop) with scenarios {
     expect ran.exit_code == if expected.contains("not ordered") { 1 } else { 0 }
   })
 }
+
+// Expects these turns with --whole-degrees, and all else just as it is without that option.
+fn expect_turns(args: Str, input: Str, turns: [Str]) {
+  plain = run_command(args.replace("--whole-degrees", "").trim(), input: input)
+  var stdout = "", used = 0
+  for line in plain.stdout.lines() {
+    if line.starts_with("  turn  ") {
+      stdout.add("  turn       {turns[used]}\n")
+      used += 1
+    } else {
+      stdout.add("{line}\n")
+    }
+  }
+
+  expect used == turns.size
+  expect run_command(args, input: input) == CommandResult { ..plain, stdout }
+}
+
+test "--whole-degrees rounds each turn, and names no edge" with scenarios {
+  with_tool(() => {
+    expect_turns("--whole-degrees", "strip wide 40\nstrip thin 20\npart wedge 0,0 40,0 0,30\n", [
+      "37 degrees counterclockwise",
+    ])
+
+    kites = """
+      strip flat 60
+      part fin 0,0 120,50 50,60
+      part sail 0,0 100,25 40,40
+      part vane 0,0 90,-30 50,10
+      part level 0,0 300,2 150,30
+      part slight 0,0 300,-4 150,30
+      part steep 0,0 -2,300 30,150
+      """
+    expect_turns("--whole-degrees", kites, [
+      "23 degrees clockwise",
+      "14 degrees clockwise",
+      "18 degrees counterclockwise",
+      "none",
+      "1 degree counterclockwise",
+      "90 degrees counterclockwise",
+    ])
+
+    plain = run_command("", input: kites).stdout
+    expect plain.contains(" ~22.620 degrees clockwise, to lay edge (0,0)-(120,50) along the")
+    expect plain.contains(" ~89.618 degrees counterclockwise, to lay edge (-2,300)-(0,0) along the")
+    expect run_command("--help").stdout.contains("--whole-degrees  round each turn")
+  })
+}
+
+test "--whole-degrees goes with --order, either way round" with scenarios {
+  args = each("--whole-degrees --order", "--order --whole-degrees")
+  with_tool(() => {
+    whole_already = """
+      strip flat 30
+      part plate 0,0 50,0 50,20 0,20
+      part post 0,0 20,0 20,70 0,70
+      part slant 0,0 30,30 20,40 -10,10
+      """
+    expect_turns(args, whole_already, ["none", "90 degrees clockwise", "45 degrees clockwise"])
+
+    on_bars = """
+      margin 1
+      gap 2
+      strip bar 32 200
+      part wedge 0,0 40,0 0,30
+      count wedge 7
+      part tab 0,0 25,0 25,10 0,10
+      count tab 2
+      """
+    scenarios.write_file("shop.job", on_bars)
+    expect_turns("{args} shop.job", "", ["37 degrees counterclockwise", "none"])
+  })
+}
+
+test "--whole-degrees rounds a part that has no strip, and keeps the exit codes" with scenarios {
+  args = each("--whole-degrees", "--whole-degrees --order")
+  with_tool(() => {
+    input = "strip thin 10\npart wedge 0,0 40,0 0,30\npart plate 0,0 40,30 28,46 -12,16\n"
+    expect_turns(args, input, ["37 degrees counterclockwise", "37 degrees clockwise"])
+    expect run_command(args, input: input).exit_code == 1
+    expect run_command(
+      args,
+      input: "strip flat 60\npart wedge 0,0 40,0 0,30\npart line 0,0 1,1 2,2\n",
+    ) == refusal("line 3: 'line' has no area, since its corners all lie on one line")
+  })
+}
+
+test "a part that wouldn't fit at its rounded turn keeps the exact one" with scenarios {
+  input =
+    "strip narrow 24\nstrip wide 40\npart wedge 0,0 40,0 0,30\npart plate 0,0 40,30 28,46 -12,16"
+  wedge = "~36.870 degrees counterclockwise, to lay edge (40,0)-(0,30) along the strip"
+  plate = "~36.870 degrees clockwise, to lay edge (0,0)-(40,30) along the strip"
+  with_tool(() => {
+    expect_turns("--whole-degrees", input, [wedge, "37 degrees clockwise"])
+    expect_turns("--whole-degrees --order", input, [wedge, plate])
+  })
+}

@@ -8,8 +8,10 @@ import ./order { Order }
 import ./plan { Placement }
 import ./rows { Batch, Cut }
 import ./stock { Strip }
+import ./turns { WholeTurn }
 
-pub fn describe(name: Str, placement: Placement, listed: Job) -> Text {
+// Gives the exact turn if there's no rounded one.
+pub fn describe(name: Str, placement: Placement, listed: Job, rounded: WholeTurn? = none) -> Text {
   found = placement.measures
   lines = [
     "part {name}",
@@ -17,7 +19,7 @@ pub fn describe(name: Str, placement: Placement, listed: Job) -> Text {
     "  span       {span(found.longest)}",
     "  rectangle  {rectangle(found.smallest)}",
     "  strip      {strip(placement, listed)}",
-    "  turn       {turn(found.narrowest)}",
+    "  turn       {turn(found.narrowest, rounded)}",
   ]
 
   lines.join("\n") + "\n"
@@ -59,7 +61,8 @@ fn strip(placement: Placement, listed: Job) -> Text {
 
 fn label(listed: Strip) -> Text { "{listed.name} ({listed.listed_width} wide)" }
 
-fn turn(grip: Grip) -> Text {
+fn turn(grip: Grip, rounded: WholeTurn?) -> Text {
+  if rounded is some(whole) { return figures.whole_turn(whole) }
   "{figures.turn_to_level(grip.edge())}, to lay {edge(grip)} along the strip"
 }
 
