@@ -243,3 +243,28 @@ pub fn close_widths(outline: [Point], places: Size) -> List<Text> {
     if places == 0 { digits } else { "{digits[..point]}.{digits[point..]}" }
   })
 }
+
+// Turns the drawn part by the nearest whole degree. The line has to give that turn if the part then
+// fits the room, and has to be the exact line if it doesn't. Floats can't judge a tie, so in one
+// either will do, and leeway.tests has those cases.
+pub fn check_whole_turn(line: Str, exact_line: Str, outline: [Point], across: F64, along: F64) {
+  (_, some(rest)) = exact_line.cut(',') else panic("expected a comma")
+  edge = read_edge(read_blanks(rest, "to lay edge $ along the strip")[0], outline)
+  (run, rise) = (F64(edge.to.x - edge.from.x), F64(edge.to.y - edge.from.y))
+  degrees = if run == 0.0 { -90.0 } else { -(rise / run).atan().to_degrees().round() }
+
+  (sine, cosine) = (degrees.to_radians().sin(), degrees.to_radians().cos())
+  var excess = -F64.infinity()
+  for ruler in rulers(outline) {
+    (x, y) = (F64(ruler.to.x - ruler.from.x), F64(ruler.to.y - ruler.from.y))
+    excess = max(excess, (x * sine + y * cosine).abs() - across)
+    excess = max(excess, (x * cosine - y * sine).abs() - along)
+  }
+
+  if line == exact_line {
+    expect excess > -1e-9
+  } else {
+    expect excess < 1e-9 and not line.contains("~")
+    expect read_turn(line.replace(" 1 degree ", " 1 degrees ")) == degrees
+  }
+}

@@ -570,3 +570,39 @@ test "a part that wouldn't fit at its rounded turn keeps the exact one" with sce
     expect_turns("--whole-degrees --order", input, [wedge, plate])
   })
 }
+
+fn number_in(line: Str) -> F64 {
+  line.words().get(1)?.trim_prefix("~").to_float() else panic("expected a number")
+}
+
+test "a turn is rounded if, and only if, the drawn part then fits its stock" with scenarios {
+  (order, is_bar) = (each("", "--order "), each(false, true))
+  var rng = random.new(1), kept = 0
+  with_tool(
+    () => for _ in 0..100 {
+      outline = scattered(60, edit rng)
+      if not audit.has_area(outline) { continue }
+      part = "part p {written(outline)}\n"
+      measured = run_command("--order", input: part).stdout.lines()
+      blank = number_in(measured[6])
+
+      // There's about as much to spare as half a degree can take.
+      margin = F64(rng.below(3))
+      across = number_in(measured[1]) + F64(1 + rng.below(300)) / 1000.0
+      along = blank + F64(rng.below(100)) / 1000.0
+      bar = if is_bar { (along + 2.0 * margin).to_fixed(3) } else { "" }
+      input = "{part}margin {margin}\nstrip s {(across + 2.0 * margin).to_fixed(3)} {bar}"
+
+      plain = run_command(order.trim(), input: input).stdout.lines()
+      ran = run_command("{order}--whole-degrees", input: input)
+      lines = ran.stdout.lines()
+      expect ran.exit_code == 0 and lines[..5] == plain[..5] and lines[6..] == plain[6..]
+
+      length = if order != "" { blank } else if is_bar { along } else { F64.infinity() }
+      audit.check_whole_turn(lines[5], plain[5], outline, across, length)
+      if lines[5] == plain[5] { kept += 1 }
+    }
+  )
+
+  expect 10 <= kept <= 90  // Both answers were tried.
+}

@@ -15,6 +15,21 @@ grep -qF 'width      ~100000.000 (squared: ' out
 grep -qF 'span       5000000000 (squared: 25000000000000000000)' out
 grep -qF 'strip      snug (100000 wide)' out
 
+# At 90 degrees the lens is exactly as wide as its strip. Sheared, it needs its exact turn.
+"$PROGRAM" --whole-degrees job > out
+grep -qE '^  turn       90 degrees (counter)?clockwise$' out
+awk 'BEGIN {
+  n = 50000
+  printf "strip snug 100000\npart lens"
+  for (x = -n; x <= n; x++) {
+    y = n * n - x * x
+    printf " %.0f,%.0f %.0f,%.0f", x + 2 * y, y, x - 2 * y, -y
+  }
+  print ""
+}' > job
+"$PROGRAM" --whole-degrees job > out
+grep -qF 'turn       ~26.565 degrees clockwise, to lay edge ' out
+
 # Each tilted square has a side of 5 times its number, and so fits exactly one of 100 strips.
 awk 'BEGIN {
   for (n = 100; n >= 1; n--) print "strip s" n, 5 * n
