@@ -10,6 +10,11 @@ pub const scale = Integer.from_int(10).pow(60)
 // The true value is from `low` to `high`.
 pub data Bounds { low: Integer, high: Integer }
 
+// The fraction value / parts is within the bounds.
+pub spec fn Bounds.has(self, value: Int, parts: Int) -> Bool {
+  parts > 0 and @low.value() * parts <= value <= @high.value() * parts
+}
+
 pub fn Bounds.negated(self) -> Bounds { Bounds { low: @high.neg(), high: @low.neg() } }
 
 pub fn sine(angle: HalfDegrees) -> Bounds { sines[angle] }
