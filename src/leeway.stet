@@ -109,6 +109,9 @@ pub fn whole_turn(
   need = need_when_turned(outline, rounded, listed.margin)
   if not listed.strips[at].holds(need) { return none }
   if with_order and need.blank.compare(placement.blank) > 0 { return none }
+
+  // The turned part fits its need, and so fits the strip, the blank and the bar, which are no
+  // smaller.
   proof what_is_narrower_fits(
     outline,
     rounded,

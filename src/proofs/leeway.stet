@@ -33,7 +33,6 @@ proof fn corners_bound_a_box(
   far_y = if offset.y >= 0 { y.high.value() } else { y.low.value() }
   prove offset.x * direction.x <= offset.x * far_x * parts
   prove offset.y * direction.y <= offset.y * far_y * parts
-  prove (offset.x * far_x + offset.y * far_y) * parts <= most * parts
 }
 
 proof fn pair_is_within(
@@ -79,7 +78,6 @@ proof fn square_is_within(
   pair_is_within(extent.over, outline, x, y, direction, parts, a, b)
   pair_is_within(extent.over, outline, x, y, direction, parts, b, a)
   prove plane.dot(plane.arrow(b, a), direction) == -distance.over
-  angles.squares_keep_order(distance.over.abs(), extent.over * parts)
   prove square(distance.over) <= square(extent.over * parts)
   prove square(distance.over) * square(extent.under)
     <= square(extent.over * parts) * square(extent.under)
@@ -179,7 +177,6 @@ proof fn what_is_shorter_fits(outline: [Point], turn: WholeTurn, blank: Int, roo
 
   if blank <= room {
     (short, long) = (lengths.in_units(blank).squared(), lengths.in_units(room).squared())
-    angles.squares_keep_order(blank, room)
     prove short.is_at_most(long)
     prove every rotation: Rotation {
       every a in outline {
@@ -189,7 +186,6 @@ proof fn what_is_shorter_fits(outline: [Point], turn: WholeTurn, blank: Int, roo
       }
     } by {
       prove rotation.squared_along(a, b).is_at_most(short)
-      prove rotation.squared_along(a, b).under >= 0
     }
   }
 }
