@@ -35,6 +35,8 @@
 - It leaves a part's `turn` line as it is without the option if, at the rounded turn, the part would
   be too wide for its strip or too long for its bar, inside the margins, or, with `--order`, longer
   than its blank. A part that has no strip is always rounded. No other line changes.
+- A part that fits at its rounded turn with nothing to spare is rounded. One with some room, but
+  under 10^-38, may keep its exact turn.
 - Of strips with the same width, the one that's listed first is chosen.
 - If a job has several mistakes, only one is reported: the first line that can't be read, or else
   the first count that names no listed part, or else the first part with no area.

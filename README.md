@@ -3,10 +3,12 @@
 Measures each part's narrowest width, longest span and smallest enclosing rectangle at any angle,
 and picks the narrowest stock strip that holds it. Every comparison is exact, so a part that fits
 with nothing to spare is accepted. With `--order`, it also works out how much stock to buy.
+With `--whole-degrees`, it rounds the turns for a table that can't be set any finer.
 
     stet build
     tmp/main examples/shop.job
     tmp/main --order examples/order.job
+    tmp/main --whole-degrees examples/shop.job
 
 With no file, or with `-`, it reads standard input:
 
@@ -66,13 +68,30 @@ margins, and the offcut is the rest of the bar. The longest blanks go first, and
 of their `part` lines. Each copy goes in the earliest bar with room, which doesn't always take the
 fewest bars.
 
+## Whole degrees
+
+`--whole-degrees`, with or without `--order`, rounds each turn to the nearest whole degree, in the
+same direction, and names no edge. It changes no other line, and no exit code.
+
+      turn       37 degrees counterclockwise
+
+One degree is `1 degree`, a turn that rounds to 0 is `none`, and one that rounds to 90 keeps its
+direction. A part that has no strip is rounded too.
+
+**A part that wouldn't fit at its rounded turn keeps its exact `turn` line.** The wedge above is 24
+wide, but about 24.07 once it's turned by 37 degrees, so it's rounded on a strip of 25 and not on one
+of 24. The turned part has to fit between its strip's side margins, and between a bar's end margins.
+
+With `--order` it also has to fit its blank, which a tilted rectangle seldom does. So if you cut to
+an order, take the turns from a run that has both options.
+
 ## The report
 
 - A number that begins with `~` is rounded to three places. The fraction beside it is exact.
 - An edge is one of the convex hull's, so it may bridge a dent in the outline.
 - One side of the rectangle lies on its edge, and the other three touch the corners that follow.
 - The strip runs along the x axis, and y points up. Lay the part by the edge that `turn` names,
-  since a rounded angle may not do for a tight fit.
+  if it names one, since an angle with a `~` may not do for a tight fit.
 
 | Exit code | Meaning |
 |-|-|
@@ -116,6 +135,9 @@ Less is proved of the code around them:
 - Once a part's line has been split into words, no corner is lost or made up: every word with a
   comma becomes a corner, or else the line is refused.
 - The turn that's worked out for an edge, as a slope and a direction, makes that edge level.
+- If a turn is changed by rounding, and is given for a part that has a strip, the turned part fits
+  between the side margins, between a bar's end margins and, for an order, in its blank. That takes
+  the bounds on each degree's sine as right, and they're only tested.
 - No report is begun unless the whole job was read and measured with no mistake found, and then one
   always is. The exit code is then 3 if writing it failed, and otherwise 1 if any part has no strip,
   and 0 if all have one. It's 2 if the job couldn't be read, or a mistake was found in it. A closed
@@ -133,11 +155,15 @@ Less is proved of the code around them:
   rounding, "nothing to spare", and the turn in degrees. src/audit.tests reads all of that back from
   the printed report, turns the drawn part by the printed angle, and compares it with a search of
   every pair of corners. It's run on parts from 3 units across to the whole grid.
+- The rest of `--whole-degrees`: that the degree is the nearest, even for the slopes that come closest
+  to each half, that a part which fits is rounded, that the turn which was checked is the one that's
+  printed, and that no other line changes. Generated parts are turned by the printed angle, and
+  measured against their stock.
 - The exit codes for a wrong command line and a closed pipe.
 - Which corners are named when several give the same measure, on a few examples.
 - Speed. An outline of n corners takes time in proportion to n log n. The tests run 200,000 corners,
-  and by hand two million took about a second. Each part is compared with each strip. Ordering
-  10,000 parts takes under a second, whatever their counts. That time grows with the square of the
-  number of parts on one kind of bar, and 50,000 took about 10 seconds.
+  and by hand two million took about a second, or two with `--whole-degrees`. Each part is compared
+  with each strip. Ordering 10,000 parts takes under a second, whatever their counts. That time grows
+  with the square of the number of parts on one kind of bar, and 50,000 took about 10 seconds.
 
 Outside of measuring, an index or a sum that the compiler couldn't prove safe is checked at run time.
