@@ -103,11 +103,12 @@ an order, take the turns from a run that has both options.
 
 ## What's proved
 
-These hold for every job, once it has been read, and for the exact values, before they're written
-out. "Any angle" means every direction that two whole numbers of any size can give.
+These rules are proved of the exact answers, for every job. Reading the job and printing the answers
+are mostly only tested. "Any angle" means any direction from one whole-number point to another,
+however far apart they are.
 
-- No corner enters a side margin of the chosen strip or sticks out of its blank, when the edge that
-  gives the width lies along one margin. A chosen bar has room for the blank and two margins.
+- When a part is laid with the edge that gives its width along one side margin, no corner enters
+  either side margin or sticks out of the blank. A chosen bar has room for the blank and two margins.
 - If, inside its margins, a listed strip is wide enough at any angle and long enough for the blank,
   the part gets a listed strip that's no wider. Of such strips with one width, it gets the first.
 - At no angle that gives the least width is the part shorter than as it's laid.
@@ -118,13 +119,17 @@ out. "Any angle" means every direction that two whole numbers of any size can gi
   rectangle's area and sides, its blank, its strip, the order, or whether it has an area.
 - Every copy of a part that has a strip is ordered exactly once, on that strip. Every copy of any
   other part is listed as not ordered.
-- Each bar's blanks, gaps, margins and offcut add up to its listed length, so none is overfilled. A
-  coil is exactly as long as its blanks, gaps and margins.
+- Each bar's blanks, gaps, margins and offcut add up to its listed length. A coil is exactly as long
+  as its blanks, gaps and margins.
 - A job is refused for a part with no area if, and only if, some part's corners all lie on one line.
-- Measuring a part always ends, and can't overflow or crash, given enough memory and stack.
+- Finding a part's width, span and rectangle always ends, and can't overflow or crash, given enough
+  memory and stack.
 
-The blank's square root comes from a library routine that isn't proved. So that it's rounded up to
-the right thousandth is checked on every call, and the program would stop if it weren't.
+The rest of the program isn't proved never to crash. Two rules rest on a check that's made on every
+call, and that would stop the program before it gave a wrong answer:
+
+- A blank is the part's length, rounded up to the next thousandth if it isn't one already.
+- No bar is overfilled.
 
 src/plan.stet, src/order.stet and src/proofs/symmetry.stet state those claims, in the terms of
 src/plane.stet and src/rows.stet.
@@ -135,20 +140,20 @@ Less is proved of the code around them:
 - Once a part's line has been split into words, no corner is lost or made up: every word with a
   comma becomes a corner, or else the line is refused.
 - The turn that's worked out for an edge, as a slope and a direction, makes that edge level.
-- If a turn is changed by rounding, and is given for a part that has a strip, the turned part fits
-  between the side margins, between a bar's end margins and, for an order, in its blank. That takes
-  the bounds on each degree's sine as right, and they're only tested.
-- No report is begun unless the whole job was read and measured with no mistake found, and then one
-  always is. The exit code is then 3 if writing it failed, and otherwise 1 if any part has no strip,
-  and 0 if all have one. It's 2 if the job couldn't be read, or a mistake was found in it. A closed
-  pipe ends the program before it can choose a code.
+- At a rounded turn, a part that has a strip fits between the side margins and between a bar's end
+  margins. It fits its blank too, if that run has `--order`. The proof leaves out turns that were
+  already none, 45 or 90, and it relies on a table of sines that's only tested.
+- A report is begun if, and only if, the whole job was read and measured with no mistake found.
+- The exit code is 2 if the job couldn't be read or a mistake was found, and 3 if writing the report
+  failed. Otherwise it's 1 if any part has no strip, and 0 if all have one. A crash or a closed pipe
+  ends the program before it can choose a code.
 
 ## What's only tested
 
 - The rest of reading: splitting lines and words, names, comments, counts, the limit of three
   places, refusing a width or length of 0, putting each entry in the job, and counting lines. So it's
   only tested that every mistake is found, and reported with its own line.
-- Which bar each copy goes in, which bars share a line, that ordering ends without a crash, and the
+- Which bar each copy goes in, and so how many bars are ordered, which bars share a line, and the
   order's text. Generated jobs are compared with a model that places one copy at a time.
 - Which reason is given for a part that has no strip.
 - The report's text: that each part gets its own block, which corners and figures go where, their
@@ -157,8 +162,9 @@ Less is proved of the code around them:
   every pair of corners. It's run on parts from 3 units across to the whole grid.
 - The rest of `--whole-degrees`: that the degree is the nearest, even for the slopes that come closest
   to each half, that a part which fits is rounded, that the turn which was checked is the one that's
-  printed, and that no other line changes. Generated parts are turned by the printed angle, and
-  measured against their stock.
+  printed, and that no other line changes. It's also only tested that turns of none, 45 and 90 stay
+  as they are, and that no other turn skips the check for fit. Generated parts are turned by the
+  printed angle, and measured against their stock.
 - The exit codes for a wrong command line and a closed pipe.
 - Which corners are named when several give the same measure, on a few examples.
 - Speed. An outline of n corners takes time in proportion to n log n. The tests run 200,000 corners,
