@@ -606,3 +606,17 @@ test "a turn is rounded if, and only if, the drawn part then fits its stock" wit
 
   expect 10 <= kept <= 90  // Both answers were tried.
 }
+
+test "a pasted space doesn't turn a bar's length into its width" with scenarios {
+  plate = "part plate 0,0 150,0 150,100 0,100\n"
+  with_tool(() => {
+    expect run_command("--order", input: "strip flat\u{a0}24 3000\n{plate}")
+      == refusal("line 1: expected a plain space, but found U+00A0")
+
+    // A comment may have one.
+    input =
+      "strip flat 120  # From\u{a0}the page.\n{plate}part plate\u{3000} 0,0 40,0 0,30\nstrip 24"
+    expect run_command("", input: input)
+      == refusal("line 3: expected a plain space, but found U+3000")
+  })
+}
