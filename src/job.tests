@@ -167,3 +167,40 @@ test "a job that's accepted has every strip and part that its writer sees" (rows
   expect job.strips.size == rows.count(row => row.entry is :strip)
   expect job.parts.size == rows.count(row => row.entry is :part)
 }
+
+fn mistake_in(text: Str) -> Text? {
+  _ = parse(text) catch mistake { return "{mistake}" }
+  none
+}
+
+// Unicode's White_Space characters beyond ASCII.
+const foreign_spaces = [
+  "0085", "00A0", "1680", "2000", "2001", "2002", "2003", "2004", "2005", "2006", "2007", "2008",
+  "2009", "200A", "2028", "2029", "202F", "205F", "3000",
+]
+
+test "white space beyond ASCII is refused anywhere outside a comment, and the first is named" {
+  line =
+    each("", "strip t 1", "strip t 1 2", "part q 0,0 1,0 0,1", "count q 2", "margin 1", "gap 1")
+  ending = each("", "\u{2003}", " # A\u{2003}note.", "# A note.", " # A note.\rgap 1")
+  for code in foreign_spaces {
+    space = Char.of(u32(code.parse_digits(16) else panic("it's hex"))) else panic("it's a char")
+    for at in 0..=line.size {
+      // It's put before a character, or in its place.
+      for rest in [line[at..], line[min(at + 1, line.size)..]] {
+        expect mistake_in("{line[..at]}{space}{rest}{ending}")
+          == "line 1: expected a plain space, but found U+{code}"
+      }
+    }
+  }
+}
+
+test "no name holds white space, in ASCII or beyond it" {
+  (before, after) = each(("strip a", "2 3"), ("strip a", " 2 3"), ("part a", "b 0,0 1,0 0,1"))
+  for code in 0..=0x3000 {
+    space = Char.of(u32(code)) else continue
+    if not space.is_space() { continue }
+    job = parse("{before}{space}{after}") catch _ { continue }
+    expect job.strips.map(strip => strip.name) + job.parts.map(part => part.name) == ["a"]
+  }
+}
