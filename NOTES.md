@@ -22,6 +22,7 @@
 6. A mistake in the input is reported with its line, and no part of that job gets an answer.
 7. Every copy of a part that has a strip is ordered exactly once, on that strip.
 8. No bar is overfilled, and no coil is ordered short.
+9. No name holds white space of any kind.
 
 ## Other rules
 

@@ -38,6 +38,9 @@ Lines come in any order, and all use one unit. A word that begins with `#` start
 is one word, and no two strips, or two parts, may share one. A part's name can't have a comma, so
 that a corner is never taken for the name.
 
+Outside a comment, white space beyond ASCII is a mistake. A no-break space that's pasted from a web
+page looks like any other, so the message gives the first one's code, such as `U+00A0`.
+
 ## Choosing a strip
 
 A part is laid at its least width. If several edges give that width, it's laid by the one that makes

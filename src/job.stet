@@ -25,6 +25,7 @@ pub data Job {
 
 pub type Problem =
   | not_utf8
+  | foreign_space(Char)
   | break_in_comment
   | unknown_keyword(Text)
   | incomplete_strip
@@ -55,6 +56,7 @@ pub Mistake is Shown {
 fn describe(problem: Problem) -> Text {
   match problem {
     :not_utf8 => "the text isn't UTF-8"
+    :foreign_space(space) => "expected a plain space, but found U+{Int(space).hex(4).upper_ascii()}"
     :break_in_comment => "a comment runs on past a line break that isn't LF or CR LF"
     :unknown_keyword(word) =>
       "expected 'strip', 'part', 'count', 'margin' or 'gap', but found '{word}'"
@@ -115,7 +117,7 @@ pub fn Reader.finish(take self) -> Job {
 
 fn Reader.add_entry(edit self, line: [u8]) {
   text = line.utf8() else fail Problem.not_utf8
-  words = without_comment(text).words().list()
+  words = words_of(text)
   match words {
     [] => {}
     ["strip", name, width] => @add_strip(name, width, none)
@@ -149,17 +151,29 @@ fn Reader.add_strip(edit self, name: Str, listed_width: Str, listed_length: Str?
   @job.strips.push(Strip { name, width, listed_width, length })
 }
 
-// An editor may or may not start a new line at a break such as a lone CR, so there's no telling
-// whether the text after one was meant as part of the comment.
-fn without_comment(line: Str) -> Str {
-  for at, byte in line.bytes {
-    if byte == '#' and (at == 0 or line[at - 1].is_space()) {
-      if unicode.trim(line[at..]).chars.any(is_line_break) { fail Problem.break_in_comment }
-      return line[..at]
-    }
+// Returns the words that come before any comment.
+fn words_of(line: Str) -> List<Str> {
+  at = comment_start(line)
+  (entry, comment) = (line[..at], line[at..])
+
+  // Such a space looks like the end of a word, but would join two words into one.
+  for char in entry.chars {
+    if char > '\u{7f}' and char.is_space() { fail Problem.foreign_space(char) }
   }
 
-  line
+  // An editor may or may not start a new line at a break such as a lone CR, so there's no telling
+  // whether the text after one was meant as part of the comment.
+  if unicode.trim(comment).chars.any(is_line_break) { fail Problem.break_in_comment }
+  entry.words().list()
+}
+
+// Returns the line's size if it has no comment.
+fn comment_start(line: Str) -> Size {
+  for at, byte in line.bytes {
+    if byte == '#' and (at == 0 or line[at - 1].is_space()) { return at }
+  }
+
+  line.size
 }
 
 fn is_line_break(char: Char) -> Bool {

@@ -232,11 +232,16 @@ test "after a mistake, no part gets an answer" with scenarios {
 
 test "a plate whose first corner runs into its name gets no strip" with scenarios {
   // The space is missing, or is a no-break space, or there's no name and the minus is typeset.
-  start = each("plate0,0", "plate\u{a0}0,0", "\u{2212}1,0")
+  (start, expected) = each(
+    ("plate0,0", "the part's name"),
+    ("plate\u{a0}0,0", "a plain space"),
+    ("\u{2212}1,0", "the part's name"),
+  )
+
   with_tool(() => {
     ran = run_command("", input: "strip narrow 24\nstrip wide 30\npart {start} 40,0 40,30 0,30")
     expect ran.stdout == "" and ran.exit_code == 2
-    expect ran.stderr.starts_with("calipers: line 3: expected the part's name")
+    expect ran.stderr.starts_with("calipers: line 3: expected {expected}")
   })
 }
 
@@ -257,6 +262,7 @@ test "a comment doesn't hide the lines that follow a lone CR" with scenarios {
 const mistakes: List<(Text, Text)> = [
   ("prat q 0,0 1,0 0,1", "expected 'strip', 'part', 'count', 'margin' or 'gap', but found 'prat'"),
   ("# A note.\rstrip t 1", "a comment runs on past a line break that isn't LF or CR LF"),
+  ("strip t\u{202f}1 2", "expected a plain space, but found U+202F"),
   ("strip 25", "expected 'strip NAME WIDTH' or 'strip NAME WIDTH LENGTH'"),
   ("strip t 2,5", "expected a width above 0, such as 25 or 12.7, but found '2,5'"),
   ("strip t\u{7} 1", "the name has a control character"),
