@@ -626,3 +626,12 @@ test "a pasted space doesn't turn a bar's length into its width" with scenarios 
       == refusal("line 3: expected a plain space, but found U+3000")
   })
 }
+
+test "a forgotten name doesn't turn a bar's length into its width" with scenarios {
+  width = each("24", "24.5")
+  input = "strip flat 40 3000\nstrip {width} 3000\npart plate 0,0 150,0 150,100 0,100\n"
+  with_tool(() => {
+    expect run_command("--order", input: input)
+      == refusal("line 2: the name may be missing, since a coil's can't be a number like '{width}'")
+  })
+}
