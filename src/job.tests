@@ -204,3 +204,16 @@ test "no name holds white space, in ASCII or beyond it" {
     expect job.strips.map(strip => strip.name) + job.parts.map(part => part.name) == ["a"]
   }
 }
+
+type Zeros = Int where 0 <= it <= 30
+data Number { zeros: Zeros, whole: u64, places: u64? }
+
+fn Number.written(self) -> Text {
+  "{"0".repeat(@zeros)}{@whole}{@places.map(places => ".{places}") else ""}"
+}
+
+test "no strip or count is read without its name" (first: Number, length: u16?) {
+  keyword = each("strip", "count")
+  line = "{keyword} {first.written()} {length.map(units => "{units}") else ""}"
+  expect parse("part p 0,0 1,0 0,1\n{line}") fails Mistake { line_number: 2, .. }
+}
