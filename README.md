@@ -38,6 +38,11 @@ Lines come in any order, and all use one unit. A word that begins with `#` start
 is one word, and no two strips, or two parts, may share one. A part's name can't have a comma, so
 that a corner is never taken for the name.
 
+A coil's name can't be a plain number, such as 24 or 24.5, since `strip 24 3000` may be a bar whose
+name was left out. Bars and parts may be named by numbers. **Not every such slip is caught:**
+`strip 24mm 3000` is still a coil that's 3000 wide, and `strip steel 304 40` is still bars that are
+304 wide.
+
 Outside a comment, white space beyond ASCII is a mistake. A no-break space that's pasted from a web
 page looks like any other, so the message gives the first one's code, such as `U+00A0`.
 

@@ -37,6 +37,7 @@ pub type Problem =
   | repeated_gap
   | repeated_count(Text)
   | missing_name(Text)
+  | numbered_coil(Text)
   | unprintable_name
   | repeated_name(Text)
   | bad_width(Text)
@@ -69,6 +70,8 @@ fn describe(problem: Problem) -> Text {
     :repeated_gap => "the job already has a gap"
     :repeated_count(name) => "'{name}' already has a count"
     :missing_name(word) => "expected the part's name, which can't have a comma, but found '{word}'"
+    :numbered_coil(word) =>
+      "the name may be missing, since a coil's can't be a number like '{word}'"
     :unprintable_name => "the name has a control character"
     :repeated_name(name) => "'{name}' is already listed"
     :bad_width(word) => "expected a width above 0, such as 25 or 12.7, but found '{word}'"
@@ -145,6 +148,11 @@ fn Reader.add_entry(edit self, line: [u8]) {
 }
 
 fn Reader.add_strip(edit self, name: Str, listed_width: Str, listed_length: Str?) {
+  // A bar whose name was left out would pass for a coil that's as wide as the bar is long.
+  if listed_length is none and Fraction.parse_decimal(name) is not none {
+    fail Problem.numbered_coil(name)
+  }
+
   register(edit @strip_names, name)
   width = parse_width(listed_width)
   length = listed_length.map(word => parse_length(word))

@@ -52,9 +52,20 @@ test "no outline is read without a name" (first: [Point; 4], more: List<Point>) 
   expect_refused("part {written(first + more)}", problem)
 }
 
-test "a name may be a number" {
-  name = each("7", "-1.5", "10-20", "(2)", "M3.5", "ø4")
+test "a part's or a bar's name may be a number" {
+  name = each("7", "24.5", "-1.5", "10-20", "(2)", "M3.5", "ø4")
   expect parse("part {name} 0,0 1,0 0,1").parts.map(part => part.name) == [name]
+  expect parse("strip {name} 1 2").strips.map(strip => strip.name) == [name]
+}
+
+test "a coil's name may be anything but a plain number" {
+  for name in ["24mm", "-24", "+24", "24.", ".5", "1.2.3", "1e3", "2,5", "２４"] {
+    expect parse("strip {name} 3000").strips.map(strip => strip.name) == [name]
+  }
+
+  for name in ["0", "24", "024.50", "9".repeat(40)] {
+    expect_refused("strip {name} 3000", :numbered_coil(name))
+  }
 }
 
 test "a strip's name may have a comma, but a part's may not" {

@@ -264,6 +264,7 @@ const mistakes: List<(Text, Text)> = [
   ("# A note.\rstrip t 1", "a comment runs on past a line break that isn't LF or CR LF"),
   ("strip t\u{202f}1 2", "expected a plain space, but found U+202F"),
   ("strip 25", "expected 'strip NAME WIDTH' or 'strip NAME WIDTH LENGTH'"),
+  ("strip 25 90", "the name may be missing, since a coil's can't be a number like '25'"),
   ("strip t 2,5", "expected a width above 0, such as 25 or 12.7, but found '2,5'"),
   ("strip t\u{7} 1", "the name has a control character"),
   ("strip t 1 0", "expected a length above 0, to at most three places, but found '0'"),
@@ -634,4 +635,27 @@ test "a forgotten name doesn't turn a bar's length into its width" with scenario
     expect run_command("--order", input: input)
       == refusal("line 2: the name may be missing, since a coil's can't be a number like '{width}'")
   })
+}
+
+test "numbers may still name bars and parts, and a comment may have any space" with scenarios {
+  input = """
+    strip 304 120 3000  # 120\u{a0}mm,\u{2009}in 3\u{202f}000 mm bars
+    strip 24mm 24
+    part 101 0,0 150,0 150,100 0,100
+    part café 0,0 40,0 0,30
+    count 101 2
+    """
+  expected = """
+      strip      304 (120 wide)
+      blank      150 long, count 2
+      strip      24mm (24 wide), with nothing to spare
+      blank      50 long, count 1
+
+    order 304 (120 wide): 1 bar of 3000
+      1 bar: 101 x2; offcut 2700
+
+    order 24mm (24 wide): 50 of coil
+      café x1
+    """
+  expect_order(input, 0, expected)
 }
