@@ -659,3 +659,23 @@ test "numbers may still name bars and parts, and a comment may have any space" w
     """
   expect_order(input, 0, expected)
 }
+
+const not_for_an_order = "; longer than its blank, so not for an order"
+
+test "a rounded turn that --order would withhold says so, on bars and coils" with scenarios {
+  input = """
+    strip s 100 1000
+    strip coil 6
+    part r 0,0 400,300 370,340 -30,40
+    count r 2
+    part wedge 0,0 40,0 0,30
+    part slat 0,0 40,-30 43,-26 3,4
+    part big 0,0 400,300 280,460 -120,160
+    """
+  with_tool(() => expect_turns("--whole-degrees", input, [
+    "37 degrees clockwise{not_for_an_order}",
+    "37 degrees counterclockwise",
+    "37 degrees counterclockwise{not_for_an_order}",
+    "37 degrees clockwise",  // It has no strip.
+  ]))
+}
