@@ -244,27 +244,39 @@ pub fn close_widths(outline: [Point], places: Size) -> List<Text> {
   })
 }
 
+// What a part has to stay in, once the margins are taken off. In an order, `along` is its blank.
+pub data Room { across: F64, along: F64, blank: F64 }
+
 // Turns the drawn part by the nearest whole degree. The line has to give that turn if the part then
-// fits the room, and has to be the exact line if it doesn't. Floats can't judge a tie, so in one
-// either will do, and leeway.tests has those cases.
-pub fn check_whole_turn(line: Str, exact_line: Str, outline: [Point], across: F64, along: F64) {
+// fits the room, with a warning if it's longer than its blank, and has to be the exact line if it
+// doesn't fit. Floats can't judge a tie, so in one either will do, and leeway.tests has those
+// cases.
+pub fn check_whole_turn(line: Str, exact_line: Str, outline: [Point], room: Room) {
   (_, some(rest)) = exact_line.cut(',') else panic("expected a comma")
   edge = read_edge(read_blanks(rest, "to lay edge $ along the strip")[0], outline)
   (run, rise) = (F64(edge.to.x - edge.from.x), F64(edge.to.y - edge.from.y))
   degrees = if run == 0.0 { -90.0 } else { -(rise / run).atan().to_degrees().round() }
 
   (sine, cosine) = (degrees.to_radians().sin(), degrees.to_radians().cos())
-  var excess = -F64.infinity()
+  var width = 0.0, length = 0.0
   for ruler in rulers(outline) {
     (x, y) = (F64(ruler.to.x - ruler.from.x), F64(ruler.to.y - ruler.from.y))
-    excess = max(excess, (x * sine + y * cosine).abs() - across)
-    excess = max(excess, (x * cosine - y * sine).abs() - along)
+    width = max(width, (x * sine + y * cosine).abs())
+    length = max(length, (x * cosine - y * sine).abs())
   }
 
+  excess = max(width - room.across, length - room.along)
   if line == exact_line {
     expect excess > -1e-9
+    return
+  }
+
+  turn = line.trim_suffix("; longer than its blank, so not for an order")
+  expect excess < 1e-9 and not turn.contains("~")
+  expect read_turn(turn.replace(" 1 degree ", " 1 degrees ")) == degrees
+  if turn == line {
+    expect length - room.blank < 1e-9
   } else {
-    expect excess < 1e-9 and not line.contains("~")
-    expect read_turn(line.replace(" 1 degree ", " 1 degrees ")) == degrees
+    expect length - room.blank > -1e-9 and room.along > room.blank
   }
 }

@@ -98,7 +98,7 @@ pub fn whole_turn(
       } else {
         true
       })
-      and (not with_order or fits_along(outline, turn, placement.blank.value()))
+      and fits_along(outline, turn, placement.blank.value())
   }
 
   exact = turns.leveling(placement.measures.narrowest.edge())

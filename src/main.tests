@@ -606,7 +606,12 @@ test "a turn is rounded if, and only if, the drawn part then fits its stock" wit
       expect ran.exit_code == 0 and lines[..5] == plain[..5] and lines[6..] == plain[6..]
 
       length = if order != "" { blank } else if is_bar { along } else { F64.infinity() }
-      audit.check_whole_turn(lines[5], plain[5], outline, across, length)
+      audit.check_whole_turn(lines[5], plain[5], outline, audit.Room {
+        across,
+        along: length,
+        blank,
+      })
+
       if lines[5] == plain[5] { kept += 1 }
     }
   )
