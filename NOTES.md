@@ -23,6 +23,8 @@
 7. Every copy of a part that has a strip is ordered exactly once, on that strip.
 8. No bar is overfilled, and no coil is ordered short.
 9. No name holds white space of any kind.
+10. A part that has a strip, cut at a whole-degree turn that carries no warning, fits its strip, its
+    margins and its blank, whether or not that run had `--order`.
 
 ## Other rules
 

@@ -91,7 +91,10 @@ wide, but about 24.07 once it's turned by 37 degrees, so it's rounded on a strip
 of 24. The turned part has to fit between its strip's side margins, and between a bar's end margins.
 
 With `--order` it also has to fit its blank, which a tilted rectangle seldom does. So if you cut to
-an order, take the turns from a run that has both options.
+an order, take the turns from a run that has both options. Without `--order`, a rounded turn that
+adding it would withhold says so, on bars and coils alike:
+
+      turn       37 degrees clockwise; longer than its blank, so not for an order
 
 ## The report
 

@@ -77,41 +77,54 @@ spec fn is_within(most: Int, outline: [Point], x: Int, y: Int) -> Bool {
   }
 }
 
-// Returns none if the rounded turn would break rule 1 of NOTES.md. Only an order gives the part a
-// blank to stay in.
+pub type Rounding =
+  | fits(WholeTurn)
+  | outgrows_blank(WholeTurn)  // The part fits its strip, but can't be cut to an order.
+  | withheld                   // The part needs its exact turn.
+
+pub fn Rounding.turn(self) -> WholeTurn? {
+  match self {
+    :fits(turn) | :outgrows_blank(turn) => turn
+    :withheld => none
+  }
+}
+
+// Withholds a rounded turn that would break rule 1 of NOTES.md. Only an order gives the part a
+// blank to stay in, but that order may come from another run.
 pub fn whole_turn(
   outline: [Point],
   placement: Placement,
   listed: Job,
   with_order: Bool,
-) -> WholeTurn? {
+) -> Rounding {
   spec exact_turn = turns.leveling(placement.measures.narrowest.edge())
   spec margin = listed.margin.value()
-  claim if placement.strip is none or exact_turn.is_whole() { result is not none }
-  claim if result is some(turn) { turn == exact_turn.rounded() }
+  claim if placement.strip is none or exact_turn.is_whole() { result is :fits(_) }
+  claim if result.turn() is some(turn) { turn == exact_turn.rounded() }
+  claim if with_order { result is not :outgrows_blank(_) }
 
-  // Rule 1 of NOTES.md, for a turn that rounding has changed.
-  claim if result is some(turn) and placement.strip is some(at) and not exact_turn.is_whole() {
+  // Rules 1 and 10 of NOTES.md, for a turn that rounding has changed.
+  claim if result.turn() is some(turn)
+      and placement.strip is some(at)
+      and not exact_turn.is_whole() {
     fits_across(outline, turn, listed.strips[at], margin)
       and (if listed.strips[at].length is some(bar) {
         fits_along(outline, turn, bar.value() - 2 * margin)
       } else {
         true
       })
-      and fits_along(outline, turn, placement.blank.value())
+      and (result is :outgrows_blank(_) or fits_along(outline, turn, placement.blank.value()))
   }
 
   exact = turns.leveling(placement.measures.narrowest.edge())
   rounded = exact.rounded()
-  at = placement.strip else return rounded
-  if exact.is_whole() { return rounded }
+  at = placement.strip else return :fits(rounded)
+  if exact.is_whole() { return :fits(rounded) }
 
   need = need_when_turned(outline, rounded, listed.margin)
-  if not listed.strips[at].holds(need) { return none }
-  if with_order and need.blank.compare(placement.blank) > 0 { return none }
+  if not listed.strips[at].holds(need) { return :withheld }
 
-  // The turned part fits its need, and so fits the strip, the blank and the bar, which are no
-  // smaller.
+  // The turned part fits its need, and so fits any strip, blank or bar that's no smaller.
   proof what_is_narrower_fits(
     outline,
     rounded,
@@ -122,7 +135,8 @@ pub fn whole_turn(
   proof what_is_shorter_fits(outline, rounded, need.blank.value(), placement.blank.value())
   spec bar = listed.strips[at].length?.value() else 0
   proof what_is_shorter_fits(outline, rounded, need.blank.value(), bar - 2 * margin)
-  rounded
+  if need.blank.compare(placement.blank) <= 0 { return :fits(rounded) }
+  if with_order { :withheld } else { :outgrows_blank(rounded) }
 }
 
 // It's never too little, and it's too much by under 10^-38 before the length is rounded up.

@@ -1,13 +1,17 @@
 import ./job
 
-// Returns the whole degrees for the job's first part. The job must give that part a strip.
-fn degrees(text: Str, with_order: Bool = false) -> Int? {
+// Rounds the turn of the job's first part. The job must give that part a strip.
+fn rounding(text: Str, with_order: Bool = false) -> Rounding {
   var reader = job.Reader.new()
   for line in text.lines() { reader.add_line(line) }
   listed = reader.finish()
   placement = plan.place_all(listed)[0]
   expect placement.strip is not none
-  whole_turn(listed.parts[0].outline, placement, listed, with_order)?.degrees
+  whole_turn(listed.parts[0].outline, placement, listed, with_order)
+}
+
+fn degrees(text: Str, with_order: Bool = false) -> Int? {
+  rounding(text, with_order).turn()?.degrees
 }
 
 // The sizes in these tests come from mpmath. At 37 degrees, the wedge grows from 24 to 24.0726 wide
@@ -36,6 +40,10 @@ test "in an order, a rounded turn has to keep the part inside its blank" {
   expect degrees("{plate}{stock}") == 37
   expect degrees("{plate}{stock}", with_order: true) is none
   expect degrees("{wedge}{stock}", with_order: true) == 37
+
+  // The order may come from another run.
+  expect rounding("{plate}{stock}") is :outgrows_blank(_)
+  expect rounding("{wedge}{stock}") is :fits(_)
 }
 
 test "a part that fits at its rounded turn with nothing to spare is rounded" {

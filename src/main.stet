@@ -47,13 +47,13 @@ fn print_report(listed: Job, placements: [Placement], options: Options) {
   io.with_stdout(add => {
     for at, part in listed.parts {
       if at > 0 { add("\n") }
-      rounded = if options.whole_degrees {
+      rounding = if options.whole_degrees {
         leeway.whole_turn(part.outline, placements[at], listed, options.order)
       } else {
         none
       }
 
-      add(report.describe(part.name, placements[at], listed, rounded))
+      add(report.describe(part.name, placements[at], listed, rounding))
       if options.order { add(report.blank_line(placements[at], part.count)) }
     }
 

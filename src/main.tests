@@ -573,7 +573,7 @@ test "a part that wouldn't fit at its rounded turn keeps the exact one" with sce
   wedge = "~36.870 degrees counterclockwise, to lay edge (40,0)-(0,30) along the strip"
   plate = "~36.870 degrees clockwise, to lay edge (0,0)-(40,30) along the strip"
   with_tool(() => {
-    expect_turns("--whole-degrees", input, [wedge, "37 degrees clockwise"])
+    expect_turns("--whole-degrees", input, [wedge, "37 degrees clockwise{not_for_an_order}"])
     expect_turns("--whole-degrees --order", input, [wedge, plate])
   })
 }

@@ -3,15 +3,15 @@ import ./calipers { Grip }
 import ./figures
 import ./fraction { Fraction }
 import ./job { Count, Job }
+import ./leeway { Rounding }
 import ./measures { Span, squared_sides }
 import ./order { Order }
 import ./plan { Placement }
 import ./rows { Batch, Cut }
 import ./stock { Strip }
-import ./turns { WholeTurn }
 
-// Gives the exact turn if there's no rounded one.
-pub fn describe(name: Str, placement: Placement, listed: Job, rounded: WholeTurn? = none) -> Text {
+// There's a rounding only with --whole-degrees.
+pub fn describe(name: Str, placement: Placement, listed: Job, rounding: Rounding? = none) -> Text {
   found = placement.measures
   lines = [
     "part {name}",
@@ -19,7 +19,7 @@ pub fn describe(name: Str, placement: Placement, listed: Job, rounded: WholeTurn
     "  span       {span(found.longest)}",
     "  rectangle  {rectangle(found.smallest)}",
     "  strip      {strip(placement, listed)}",
-    "  turn       {turn(found.narrowest, rounded)}",
+    "  turn       {turn(found.narrowest, rounding)}",
   ]
 
   lines.join("\n") + "\n"
@@ -61,8 +61,16 @@ fn strip(placement: Placement, listed: Job) -> Text {
 
 fn label(listed: Strip) -> Text { "{listed.name} ({listed.listed_width} wide)" }
 
-fn turn(grip: Grip, rounded: WholeTurn?) -> Text {
-  if rounded is some(whole) { return figures.whole_turn(whole) }
+fn turn(grip: Grip, rounding: Rounding?) -> Text {
+  match rounding {
+    none | some(:withheld) => exact_turn(grip)
+    some(:fits(whole)) => figures.whole_turn(whole)
+    some(:outgrows_blank(whole)) =>
+      "{figures.whole_turn(whole)}; longer than its blank, so not for an order"
+  }
+}
+
+fn exact_turn(grip: Grip) -> Text {
   "{figures.turn_to_level(grip.edge())}, to lay {edge(grip)} along the strip"
 }
 
