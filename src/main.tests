@@ -481,8 +481,9 @@ test "the order matches the model" (sample: Shop) with scenarios {
   })
 }
 
-// Expects these turns with --whole-degrees, and all else just as it is without that option.
-fn expect_turns(args: Str, input: Str, turns: [Str]) {
+// Expects these turns with --whole-degrees, and this message before any other. All else is just as
+// it is without that option.
+fn expect_turns(args: Str, input: Str, turns: [Str], message: Str? = none) {
   plain = run_command(args.replace("--whole-degrees", "").trim(), input: input)
   var stdout = "", used = 0
   for line in plain.stdout.lines() {
@@ -495,7 +496,8 @@ fn expect_turns(args: Str, input: Str, turns: [Str]) {
   }
 
   expect used == turns.size
-  expect run_command(args, input: input) == CommandResult { ..plain, stdout }
+  stderr = if message is some(text) { "calipers: {text}\n{plain.stderr}" } else { plain.stderr }
+  expect run_command(args, input: input) == CommandResult { ..plain, stdout, stderr }
 }
 
 test "--whole-degrees rounds each turn, and names no edge" with scenarios {
@@ -683,4 +685,27 @@ test "a rounded turn that --order would withhold says so, on bars and coils" wit
     "37 degrees counterclockwise{not_for_an_order}",
     "37 degrees clockwise",  // It has no strip.
   ]))
+}
+
+test "an exact turn that's kept says not to round it, and is counted" with scenarios {
+  r = "~36.870 degrees clockwise, to lay edge (0,0)-(400,300) along the strip; don't round it"
+  w = "~36.870 degrees counterclockwise, to lay edge (40,0)-(0,30) along the strip; don't round it"
+  with_tool(() => {
+    input = "strip s 24\npart w 0,0 40,0 0,30\n"
+    expect_turns("--whole-degrees", input, [w], "no rounded turn for 1 part")
+
+    // It's parts that are counted, and not copies.
+    ordered = """
+      strip s 100 1000
+      strip tight 24
+      part r 0,0 400,300 370,340 -30,40
+      count r 2
+      part w 0,0 40,0 0,30
+      """
+    expect_turns("--whole-degrees --order", ordered, [r, w], "no rounded turn for 2 parts")
+
+    ran = run_command("--whole-degrees", input: "part big 0,0 400,0 0,300\n{input}")
+    expect ran.exit_code == 1
+    expect ran.stderr == "calipers: no rounded turn for 1 part\ncalipers: no strip holds 1 part\n"
+  })
 }
