@@ -248,9 +248,9 @@ pub fn close_widths(outline: [Point], places: Size) -> List<Text> {
 pub data Room { across: F64, along: F64, blank: F64 }
 
 // Turns the drawn part by the nearest whole degree. The line has to give that turn if the part then
-// fits the room, with a warning if it's longer than its blank, and has to be the exact line if it
-// doesn't fit. Floats can't judge a tie, so in one either will do, and leeway.tests has those
-// cases.
+// fits the room, with a warning if it's longer than its blank, and has to be the exact line,
+// marked, if it doesn't fit. Floats can't judge a tie, so in one either will do, and leeway.tests
+// has those cases.
 pub fn check_whole_turn(line: Str, exact_line: Str, outline: [Point], room: Room) {
   (_, some(rest)) = exact_line.cut(',') else panic("expected a comma")
   edge = read_edge(read_blanks(rest, "to lay edge $ along the strip")[0], outline)
@@ -266,7 +266,7 @@ pub fn check_whole_turn(line: Str, exact_line: Str, outline: [Point], room: Room
   }
 
   excess = max(width - room.across, length - room.along)
-  if line == exact_line {
+  if line == "{exact_line}; don't round it" {
     expect excess > -1e-9
     return
   }

@@ -614,7 +614,9 @@ test "a turn is rounded if, and only if, the drawn part then fits its stock" wit
         blank,
       })
 
-      if lines[5] == plain[5] { kept += 1 }
+      is_kept = lines[5].contains("~")
+      expect ran.stderr == if is_kept { "calipers: no rounded turn for 1 part\n" } else { "" }
+      if is_kept { kept += 1 }
     }
   )
 
