@@ -2,12 +2,7 @@
 
 ## Open questions
 
-- **What should `--whole-degrees` do when the rounded turn doesn't fit?** The ticket rounds every
-  turn, but that can break rule 1: the wedge `0,0 40,0 0,30` fits a strip of 24, and is about 24.07
-  wide once it's turned by 37 degrees. Rule 1 is kept, so such a part keeps its exact `turn` line,
-  which a whole-degree table can't use. With `--order` that's most tilted rectangles, since a blank
-  has no length to spare. A wider strip or a longer blank would let them be rounded, but would cost
-  stock, and change rule 2 and the order.
+None.
 
 ## Rules that must always hold
 
@@ -35,9 +30,11 @@
 - Any other tie between corners goes to the first edge of the hull, counting counterclockwise from
   its leftmost corner (the lowest, if there are two). So a mirrored part may name other corners.
 - `--whole-degrees` rounds the true turn, and not its three printed places, so 36.4996 gives 36.
-- It leaves a part's `turn` line as it is without the option if, at the rounded turn, the part would
-  be too wide for its strip or too long for its bar, inside the margins, or, with `--order`, longer
-  than its blank. A part that has no strip is always rounded. No other line changes.
+- It keeps a part's exact turn if, at the rounded one, the part would be too wide for its strip or
+  too long for its bar, inside the margins, or, with `--order`, longer than its blank. No strip or
+  blank grows to let a turn be rounded.
+- `no rounded turn for 2 parts` counts parts, and not copies. Like the count of parts with no strip,
+  it has commas from 1,000 up, and it isn't printed if the report couldn't be written.
 - A part that fits at its rounded turn with nothing to spare is rounded. One with some room, but
   under 10^-38, may keep its exact turn.
 - Of strips with the same width, the one that's listed first is chosen.

@@ -89,6 +89,8 @@ direction. A part that has no strip is rounded too.
 **A part that wouldn't fit at its rounded turn keeps its exact `turn` line.** The wedge above is 24
 wide, but about 24.07 once it's turned by 37 degrees, so it's rounded on a strip of 25 and not on one
 of 24. The turned part has to fit between its strip's side margins, and between a bar's end margins.
+The kept line ends in `; don't round it`. After the report, standard error says `no rounded turn for
+1 part`, before any message about parts with no strip.
 
 With `--order` it also has to fit its blank, which a tilted rectangle seldom does. So if you cut to
 an order, take the turns from a run that has both options. Without `--order`, a rounded turn that

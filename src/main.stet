@@ -43,7 +43,9 @@ fn read_job(file: cli.FileOrDash?) -> Job {
   reader.finish()
 }
 
-fn print_report(listed: Job, placements: [Placement], options: Options) {
+// Returns how many parts had their rounded turn withheld.
+fn print_report(listed: Job, placements: [Placement], options: Options) -> Int {
+  var withheld = 0
   io.with_stdout(add => {
     for at, part in listed.parts {
       if at > 0 { add("\n") }
@@ -53,6 +55,7 @@ fn print_report(listed: Job, placements: [Placement], options: Options) {
         none
       }
 
+      if rounding is some(:withheld) { withheld += 1 }
       add(report.describe(part.name, placements[at], listed, rounding))
       if options.order { add(report.blank_line(placements[at], part.count)) }
     }
@@ -61,6 +64,8 @@ fn print_report(listed: Job, placements: [Placement], options: Options) {
       add(report.describe_order(order.for_job(listed, placements), listed))
     }
   })
+
+  withheld
 }
 
 // Prints the message on standard error, with any control characters escaped.
@@ -94,8 +99,12 @@ fn main() -> u8 {
   options = cli.read<Options>("calipers") catch e { return cli.report(e) }
   listed = read_job(options.file) catch e { return stop(:bad_input, "{e}") }
   placements = plan.place_all(listed) catch e { return stop(:bad_input, "{e}") }
-  print_report(listed, placements, options) catch e {
+  withheld = print_report(listed, placements, options) catch e {
     return stop(:output_lost, "the output is incomplete: {e}")
+  }
+
+  if withheld > 0 {
+    Log.line("calipers: no rounded turn for {system.unquoted_line(withheld.with_noun("part"))}")
   }
 
   no_strip = placements.count(placement => placement.strip is none)

@@ -572,11 +572,13 @@ test "--whole-degrees rounds a part that has no strip, and keeps the exit codes"
 test "a part that wouldn't fit at its rounded turn keeps the exact one" with scenarios {
   input =
     "strip narrow 24\nstrip wide 40\npart wedge 0,0 40,0 0,30\npart plate 0,0 40,30 28,46 -12,16"
-  wedge = "~36.870 degrees counterclockwise, to lay edge (40,0)-(0,30) along the strip"
-  plate = "~36.870 degrees clockwise, to lay edge (0,0)-(40,30) along the strip"
+  wedge =
+    "~36.870 degrees counterclockwise, to lay edge (40,0)-(0,30) along the strip; don't round it"
+  plate = "~36.870 degrees clockwise, to lay edge (0,0)-(40,30) along the strip; don't round it"
   with_tool(() => {
-    expect_turns("--whole-degrees", input, [wedge, "37 degrees clockwise{not_for_an_order}"])
-    expect_turns("--whole-degrees --order", input, [wedge, plate])
+    warned = "37 degrees clockwise{not_for_an_order}"
+    expect_turns("--whole-degrees", input, [wedge, warned], "no rounded turn for 1 part")
+    expect_turns("--whole-degrees --order", input, [wedge, plate], "no rounded turn for 2 parts")
   })
 }
 

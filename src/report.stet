@@ -63,7 +63,8 @@ fn label(listed: Strip) -> Text { "{listed.name} ({listed.listed_width} wide)" }
 
 fn turn(grip: Grip, rounding: Rounding?) -> Text {
   match rounding {
-    none | some(:withheld) => exact_turn(grip)
+    none => exact_turn(grip)
+    some(:withheld) => "{exact_turn(grip)}; don't round it"
     some(:fits(whole)) => figures.whole_turn(whole)
     some(:outgrows_blank(whole)) =>
       "{figures.whole_turn(whole)}; longer than its blank, so not for an order"

@@ -15,9 +15,10 @@ grep -qF 'width      ~100000.000 (squared: ' out
 grep -qF 'span       5000000000 (squared: 25000000000000000000)' out
 grep -qF 'strip      snug (100000 wide)' out
 
-# At 90 degrees the lens is exactly as wide as its strip. Sheared, it needs its exact turn.
+# At 90 degrees the lens is exactly as wide as its strip, and about 0.25 longer than its blank.
+# Sheared, it needs its exact turn.
 "$PROGRAM" --whole-degrees job > out
-grep -qE '^  turn       90 degrees (counter)?clockwise$' out
+grep -qE '^  turn       90 degrees (counter)?clockwise; longer than its blank, so not for an order$' out
 awk 'BEGIN {
   n = 50000
   printf "strip snug 100000\npart lens"
@@ -27,8 +28,9 @@ awk 'BEGIN {
   }
   print ""
 }' > job
-"$PROGRAM" --whole-degrees job > out
-grep -qF 'turn       ~26.565 degrees clockwise, to lay edge ' out
+"$PROGRAM" --whole-degrees job > out 2>&1
+grep -q "turn       ~26.565 degrees clockwise, to lay edge .*; don't round it$" out
+test "$(tail -n 1 out)" = 'calipers: no rounded turn for 1 part'
 
 # Each tilted square has a side of 5 times its number, and so fits exactly one of 100 strips.
 awk 'BEGIN {
