@@ -713,3 +713,23 @@ test "an exact turn that's kept says not to round it, and is counted" with scena
     expect ran.stderr == "calipers: no rounded turn for 1 part\ncalipers: no strip holds 1 part\n"
   })
 }
+
+test "of the edges that tie, one that needs a turn of none, 45 or 90 gives the turn"
+    with scenarios {
+  with_tool(() => {
+    // The kite has a level edge that's as narrow, but makes it longer.
+    input = "strip s 30\npart b 0,0 50,0 40,-30\npart kite 0,0 50,0 70,20 40,30\n"
+    kite = "~36.870 degrees clockwise, to lay edge (40,30)-(0,0) along the strip; don't round it"
+    expect_turns("--whole-degrees", input, ["none", kite], "no rounded turn for 1 part")
+
+    // These have room to spare, or no strip.
+    ordered = """
+      strip s 45
+      part b 0,0 50,0 40,-30
+      part gusset 0,0 70,10 50,50
+      part lozenge 0,0 60,80 60,180 0,100
+      """
+    turns = ["none", "45 degrees clockwise", "90 degrees clockwise"]
+    expect_turns("--order --whole-degrees", ordered, turns)
+  })
+}
