@@ -244,16 +244,48 @@ pub fn close_widths(outline: [Point], places: Size) -> List<Text> {
   })
 }
 
+// The edges that need a whole turn, in the order that they come in going counterclockwise from a
+// part's leftmost corner.
+const whole_edges: List<(Int, Int, Text)> = [
+  (1, -1, "45 degrees counterclockwise"),
+  (1, 0, "none"),
+  (1, 1, "45 degrees clockwise"),
+  (0, 1, "90 degrees clockwise"),
+  (-1, 1, "45 degrees counterclockwise"),
+  (-1, 0, "none"),
+  (-1, -1, "45 degrees clockwise"),
+  (0, -1, "90 degrees clockwise"),
+]
+
+// Returns the turn for the first of those that the part can rest on, at this width and length.
+fn tied_whole_turn(laid: Frame, outline: [Point]) -> Text? {
+  for (x, y, turn) in whole_edges {
+    ruler = Ruler { from: Point { x: 0, y: 0 }, to: Point { x, y } }
+    floor = outline.map(point => ruler.above(point)).min()
+    resting = outline.filter(point => ruler.above(point) == floor)
+    frame = ruler.frame(outline)
+    is_tied = frame.height.compare(laid.height) == 0 and frame.length.compare(laid.length) == 0
+    if is_tied and resting.any(point => point != resting[0]) { return turn }
+  }
+
+  none
+}
+
 // What a part has to stay in, once the margins are taken off. In an order, `along` is its blank.
 pub data Room { across: F64, along: F64, blank: F64 }
 
-// Turns the drawn part by the nearest whole degree. The line has to give that turn if the part then
-// fits the room, with a warning if it's longer than its blank, and has to be the exact line,
-// marked, if it doesn't fit. Floats can't judge a tie, so in one either will do, and leeway.tests
-// has those cases.
+// A tied edge that needs a whole turn comes first. Otherwise this turns the drawn part by the
+// nearest whole degree. The line has to give that turn if the part then fits the room, with a
+// warning if it's longer than its blank, and has to be the exact line, marked, if it doesn't fit.
+// Floats can't judge an exact fit, so in one either will do, and leeway.tests has those cases.
 pub fn check_whole_turn(line: Str, exact_line: Str, outline: [Point], room: Room) {
   (_, some(rest)) = exact_line.cut(',') else panic("expected a comma")
   edge = read_edge(read_blanks(rest, "to lay edge $ along the strip")[0], outline)
+  if tied_whole_turn(edge.frame(outline), outline) is some(turn) {
+    expect line == "  turn       {turn}"
+    return
+  }
+
   (run, rise) = (F64(edge.to.x - edge.from.x), F64(edge.to.y - edge.from.y))
   degrees = if run == 0.0 { -90.0 } else { -(rise / run).atan().to_degrees().round() }
 

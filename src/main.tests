@@ -733,3 +733,41 @@ test "of the edges that tie, one that needs a turn of none, 45 or 90 gives the t
     expect_turns("--order --whole-degrees", ordered, turns)
   })
 }
+
+// Runs the outlines as one job, with a coil that's wide enough at any turn or with no strip at all.
+fn audit_whole_turns(outlines: [List<Point>], has_strip: Bool) {
+  parts = outlines.filter(outline => audit.has_area(outline))
+  var input = if has_strip { "strip s 100\n" } else { "" }
+  for at, outline in parts { input.add("part p{at} {written(outline)}\n") }
+
+  // Each block is followed by an empty line, and has a blank in an order.
+  plain = run_command("--order", input: input).stdout.lines()
+  lines = run_command("--whole-degrees", input: input).stdout.lines()
+  for at, outline in parts {
+    blank = if has_strip { number_in(plain[8 * at + 6]) } else { F64.infinity() }
+    room = audit.Room { across: 100.0, along: F64.infinity(), blank }
+    audit.check_whole_turn(lines[7 * at + 5], plain[8 * at + 5], outline, room)
+  }
+}
+
+test "a small part gets a whole turn that ties, if it has one" (sketches: Sketches, has_strip: Bool)
+    with scenarios {
+  with_tool(() => audit_whole_turns(sketches.map(sketch => drawn(sketch)), has_strip))
+}
+
+test "every small triangle gets a whole turn that ties, if it has one" with scenarios {
+  has_strip = each(false, true)
+  corners = List.filled_by(66, at => Point { x: at / 11, y: at % 11 - 5 })
+  var triangles = List<List<Point>>()
+  for at, second in corners {
+    for third in corners[at + 1..] { triangles.push([Point { x: 0, y: 0 }, second, third]) }
+  }
+
+  with_tool(() => audit_whole_turns(triangles, has_strip))
+}
+
+test "of several whole turns that tie, the first is given" with scenarios {
+  // All of the octagon's edges tie. The first is tilted, and the next is level.
+  octagon = "part p 6,3 2,6 -3,6 -6,2 -6,-3 -2,-6 3,-6 6,-2"
+  with_tool(() => expect_turns("--whole-degrees", "strip s 12\n{octagon}", ["none"]))
+}
