@@ -25,10 +25,12 @@ None.
 
 - Of several rectangles with the least area, the one with the shortest side is reported, so that
   mirroring a part can't change the sides.
-- Of several edges with the least width, `width` and `turn` name the one that makes the part shortest
+- Of several edges with the least width, `width` and an exact `turn` name the one that makes the part shortest
   along the strip, compared before rounding.
 - Any other tie between corners goes to the first edge of the hull, counting counterclockwise from
   its leftmost corner (the lowest, if there are two). So a mirrored part may name other corners.
+- That also settles which turn `--whole-degrees` gives, if several edges that tie for width and length
+  need none, 45 or 90.
 - `--whole-degrees` rounds the true turn, and not its three printed places, so 36.4996 gives 36.
 - It keeps a part's exact turn if, at the rounded one, the part would be too wide for its strip or
   too long for its bar, inside the margins, or, with `--order`, longer than its blank. No strip or

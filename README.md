@@ -86,6 +86,10 @@ same direction, and names no edge. It changes no other line, and no exit code.
 One degree is `1 degree`, a turn that rounds to 0 is `none`, and one that rounds to 90 keeps its
 direction. A part that has no strip is rounded too.
 
+First it looks at the edges that tie exactly with the `width` line's edge, for both width and length.
+If any of them, or that edge itself, needs a turn of exactly none, 45 or 90, the part gets that turn,
+with any strip or none, and with no warning.
+
 **A part that wouldn't fit at its rounded turn keeps its exact `turn` line.** The wedge above is 24
 wide, but about 24.07 once it's turned by 37 degrees, so it's rounded on a strip of 25 and not on one
 of 24. The turned part has to fit between its strip's side margins, and between a bar's end margins.

@@ -97,7 +97,7 @@ pub fn whole_turn(
   listed: Job,
   with_order: Bool,
 ) -> Rounding {
-  spec exact_turn = turns.leveling(placement.measures.narrowest.edge())
+  spec exact_turn = turns.leveling(placement.measures.handiest.edge())
   spec margin = listed.margin.value()
   claim if placement.strip is none or exact_turn.is_whole() { result is :fits(_) }
   claim if result.turn() is some(turn) { turn == exact_turn.rounded() }
@@ -116,7 +116,7 @@ pub fn whole_turn(
       and (result is :outgrows_blank(_) or fits_along(outline, turn, placement.blank.value()))
   }
 
-  exact = turns.leveling(placement.measures.narrowest.edge())
+  exact = turns.leveling(placement.measures.handiest.edge())
   rounded = exact.rounded()
   at = placement.strip else return :fits(rounded)
   if exact.is_whole() { return :fits(rounded) }

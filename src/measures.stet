@@ -7,6 +7,7 @@ import ./plane { Arrow, Ratio, area_along, is_flat, squared_distance, squared_wi
 import ./proofs/angles
 import ./proofs/sectors
 import ./proofs/span
+import ./turns
 
 part proofs/measures
 
@@ -26,6 +27,7 @@ fn Span.squared(self) -> i128 {
 
 pub data Measures {
   narrowest: Grip,  // Its height is the part's width, and its length lies along the strip.
+  handiest: Grip,   // The same, unless one that ties with it needs a turn of none, 45 or 90.
   longest: Span,
   smallest: Grip,  // Its jaws are the sides of the rectangle of least area.
 }
@@ -106,8 +108,10 @@ pub fn measure(outline: [Point]) -> Measures? {
 
   wrapped = try Hull.around(outline)
   grips = calipers.roll(wrapped)
+  lowest = narrowest(grips)
   found = Measures {
-    narrowest: narrowest(grips),
+    narrowest: lowest,
+    handiest: handiest(grips, lowest),
     longest: longest(grips),
     smallest: smallest(grips),
   }
@@ -150,6 +154,15 @@ fn is_lower(grip: Grip, other: Grip) -> Bool {
 
   order = grip.squared_height().compare(other.squared_height())
   order < 0 or (order == 0 and grip.squared_length().compare(other.squared_length()) < 0)
+}
+
+// No grip is lower than `lowest`, so one that's no higher ties with it, in height and in length.
+fn handiest(grips: [Grip], lowest: Grip) -> Grip {
+  for grip in grips {
+    if turns.leveling(grip.edge()).is_whole() and not is_lower(lowest, grip) { return grip }
+  }
+
+  lowest
 }
 
 // One end of the longest span starts an edge, and the other is the top of that edge's grip.
