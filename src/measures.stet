@@ -56,6 +56,13 @@ pub spec fn is_shortest(grip: Grip, outline: [Point]) -> Bool {
     }
 }
 
+// The grip measures the outline, and gives the same width and length as the other.
+pub spec fn is_tied(grip: Grip, other: Grip, outline: [Point]) -> Bool {
+  grip.is_closed_on(outline)
+    and grip.exact_squared_height().equals(other.exact_squared_height())
+    and grip.exact_squared_length().equals(other.exact_squared_length())
+}
+
 // The span joins two of the outline's points, and no two are farther apart.
 pub spec fn is_longest(best: Span, outline: [Point]) -> Bool {
   outline.has(best.from) and outline.has(best.to) and every a in outline {
@@ -89,6 +96,7 @@ pub spec fn is_slimmest(grip: Grip, outline: [Point]) -> Bool {
 pub spec fn Measures.are_true_of(self, outline: [Point]) -> Bool {
   is_narrowest(@narrowest, outline)
     and is_shortest(@narrowest, outline)
+    and is_tied(@handiest, @narrowest, outline)
     and is_longest(@longest, outline)
     and is_smallest(@smallest, outline)
     and is_slimmest(@smallest, outline)
@@ -102,6 +110,11 @@ pub fn measure(outline: [Point]) -> Measures? {
   claim (result is none) == is_flat(outline)
   claim if result is some(found) { is_narrowest(found.narrowest, outline) }
   claim if result is some(found) { is_shortest(found.narrowest, outline) }
+  claim if result is some(found) { is_tied(found.handiest, found.narrowest, outline) }
+  claim if result is some(found) {
+    found.handiest == found.narrowest or turns.leveling(found.handiest.edge()).is_whole()
+  }
+
   claim if result is some(found) { is_longest(found.longest, outline) }
   claim if result is some(found) { is_smallest(found.smallest, outline) }
   claim if result is some(found) { is_slimmest(found.smallest, outline) }
@@ -158,6 +171,11 @@ fn is_lower(grip: Grip, other: Grip) -> Bool {
 
 // No grip is lower than `lowest`, so one that's no higher ties with it, in height and in length.
 fn handiest(grips: [Grip], lowest: Grip) -> Grip {
+  claim result == lowest
+    or (grips.has(result)
+      and is_no_higher(result, lowest)
+      and turns.leveling(result.edge()).is_whole())
+
   for grip in grips {
     if turns.leveling(grip.edge()).is_whole() and not is_lower(lowest, grip) { return grip }
   }

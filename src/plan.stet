@@ -3,7 +3,7 @@ import ./calipers { Grip }
 import ./geometry { Point }
 import ./job { Job, Mistake }
 import ./lengths { Thousandths, is_root_rounded_up }
-import ./measures { Measures, is_narrowest, measure }
+import ./measures { Measures, is_narrowest, is_tied, measure }
 import ./plane { Arrow, Ratio, is_flat, side, square, squared_distance, squared_width_across }
 import ./proofs/angles
 import ./stock { Footprint, Need, Strip, is_the_choice, is_thrifty, strip_at }
@@ -48,10 +48,15 @@ spec fn lies_along(point: Point, grip: Grip, blank: Int) -> Bool {
   ahead >= 0 and squared.is_at_most(lengths.in_units(blank).squared())
 }
 
-// Rule 1 of NOTES.md: no point sticks out of the blank, or enters a margin of the chosen strip,
-// which is one of those listed.
-spec fn Placement.is_safe(self, outline: [Point], strips: [Strip], margin: Int) -> Bool {
-  grip = @measures.narrowest
+// Rule 1 of NOTES.md: when the part is laid by the grip's edge, no point sticks out of the blank,
+// or enters a margin of the chosen strip, which is one of those listed.
+spec fn Placement.is_safe(
+  self,
+  grip: Grip,
+  outline: [Point],
+  strips: [Strip],
+  margin: Int,
+) -> Bool {
   every point in outline { lies_along(point, grip, @blank.value()) }
     and if @strip is some(at) {
       at < strips.size and every point in outline { lies_within(point, grip, strips[at], margin) }
@@ -85,7 +90,8 @@ pub spec fn Placement.follows_the_rules(
   strips: [Strip],
   margin: Int,
 ) -> Bool {
-  @is_safe(outline, strips, margin)
+  @is_safe(@measures.narrowest, outline, strips, margin)
+    and @is_safe(@measures.handiest, outline, strips, margin)
     and @wastes_nothing(outline, strips, margin)
     and @measures.are_true_of(outline)
     and is_root_rounded_up(@blank.value(), @measures.narrowest.exact_squared_length())
@@ -103,6 +109,8 @@ fn place(outline: [Point], strips: [Strip], margin: Thousandths) -> Placement? {
   blank = lengths.root_rounded_up(found.narrowest.squared_length())
   var placement = Placement { measures: found, blank, strip: none }
   placement.strip = stock.choose(strips, placement.need(margin))
+  proof tied_grip_is_safe(placement, found.narrowest, outline, strips, margin.value())
+  proof tied_grip_is_safe(placement, found.handiest, outline, strips, margin.value())
   proof narrowest_grip_decides(placement, outline, strips, margin.value())
   placement
 }

@@ -27,7 +27,7 @@ proof fn point_is_below_the_top(
 
 proof fn point_is_behind_the_front(grip: Grip, outline: [Point], blank: Int, point: Point) {
   require grip.is_closed_on(outline), outline.has(point)
-  require is_root_rounded_up(blank, grip.exact_squared_length())
+  require grip.exact_squared_length().is_at_most(lengths.in_units(blank).squared())
   claim lies_along(point, grip, blank)
 
   (forward, backward) = (grip.heading(), grip.heading().opposite())
@@ -52,6 +52,42 @@ proof fn narrower_is_admitted(
   prove plane.dot(direction, direction) > 0
 }
 
+proof fn tied_grip_is_safe(
+  placement: Placement,
+  grip: Grip,
+  outline: [Point],
+  strips: [Strip],
+  margin: Int,
+) {
+  spec lowest = placement.measures.narrowest
+
+  require lowest.is_closed_on(outline), is_tied(grip, lowest, outline)
+  require is_root_rounded_up(placement.blank.value(), lowest.exact_squared_length())
+  require is_the_choice(placement.strip, strips, placement.footprint(margin))
+
+  claim placement.is_safe(grip, outline, strips, margin)
+
+  calipers.height_is_the_width(grip, outline)
+  calipers.height_is_the_width(lowest, outline)
+  room = lengths.in_units(placement.blank.value()).squared()
+  plane.ratios_are_ordered(grip.exact_squared_length(), lowest.exact_squared_length(), room)
+  prove every point in outline { lies_along(point, grip, placement.blank.value()) } by {
+    point_is_behind_the_front(grip, outline, placement.blank.value(), point)
+  }
+
+  if placement.strip is some(at) {
+    stock.spans_what_is_narrower(
+      strips[at],
+      margin,
+      grip.exact_squared_height(),
+      lowest.exact_squared_height(),
+    )
+    prove every point in outline { lies_within(point, grip, strips[at], margin) } by {
+      point_is_below_the_top(grip, outline, strips[at], margin, point)
+    }
+  }
+}
+
 proof fn narrowest_grip_decides(
   placement: Placement,
   outline: [Point],
@@ -59,25 +95,10 @@ proof fn narrowest_grip_decides(
   margin: Int,
 ) {
   require is_narrowest(placement.measures.narrowest, outline)
-  require is_root_rounded_up(
-    placement.blank.value(),
-    placement.measures.narrowest.exact_squared_length(),
-  )
   require is_the_choice(placement.strip, strips, placement.footprint(margin))
-  claim placement.is_safe(outline, strips, margin),
-    placement.wastes_nothing(outline, strips, margin)
+  claim placement.wastes_nothing(outline, strips, margin)
 
   grip = placement.measures.narrowest
-  prove every point in outline { lies_along(point, grip, placement.blank.value()) } by {
-    point_is_behind_the_front(grip, outline, placement.blank.value(), point)
-  }
-
-  if placement.strip is some(at) {
-    prove every point in outline { lies_within(point, grip, strips[at], margin) } by {
-      point_is_below_the_top(grip, outline, strips[at], margin, point)
-    }
-  }
-
   prove every direction: Arrow {
     if direction.is_direction() {
       is_thrifty(
