@@ -109,6 +109,8 @@ fn place(outline: [Point], strips: [Strip], margin: Thousandths) -> Placement? {
   blank = lengths.root_rounded_up(found.narrowest.squared_length())
   var placement = Placement { measures: found, blank, strip: none }
   placement.strip = stock.choose(strips, placement.need(margin))
+
+  // The strip and the blank are chosen for the narrowest grip, and serve any that ties with it.
   proof tied_grip_is_safe(placement, found.narrowest, outline, strips, margin.value())
   proof tied_grip_is_safe(placement, found.handiest, outline, strips, margin.value())
   proof narrowest_grip_decides(placement, outline, strips, margin.value())

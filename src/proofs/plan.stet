@@ -68,7 +68,6 @@ proof fn tied_grip_is_safe(
   claim placement.is_safe(grip, outline, strips, margin)
 
   calipers.height_is_the_width(grip, outline)
-  calipers.height_is_the_width(lowest, outline)
   room = lengths.in_units(placement.blank.value()).squared()
   plane.ratios_are_ordered(grip.exact_squared_length(), lowest.exact_squared_length(), room)
   prove every point in outline { lies_along(point, grip, placement.blank.value()) } by {
