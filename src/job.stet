@@ -165,8 +165,10 @@ fn words_of(line: Str) -> List<Str> {
   (entry, comment) = (line[..at], line[at..])
 
   // Such a space looks like the end of a word, but would join two words into one.
-  for char in entry.chars {
-    if char > '\u{7f}' and char.is_space() { fail Problem.foreign_space(char) }
+  if not entry.bytes.is_ascii() {
+    for char in entry.chars {
+      if char > '\u{7f}' and char.is_space() { fail Problem.foreign_space(char) }
+    }
   }
 
   // An editor may or may not start a new line at a break such as a lone CR, so there's no telling
