@@ -2,7 +2,9 @@
 
 ## Open questions
 
-None.
+- **Should a name be refused for a character that looks blank, but isn't white space to Unicode?**
+  Rule 9 goes by Unicode's list, so a name may still hold U+200B, U+2800 or U+3164. The last two can
+  look like a space, and with one after `flat`, `strip flat 24 3000` is a coil that's 3000 wide.
 
 ## Rules that must always hold
 
@@ -25,11 +27,11 @@ None.
 
 - Of several rectangles with the least area, the one with the shortest side is reported, so that
   mirroring a part can't change the sides.
-- Of several edges with the least width, `width` and an exact `turn` name the one that makes the part shortest
+- Of several edges with the least width, `width` and `turn` name the one that makes the part shortest
   along the strip, compared before rounding.
 - Any other tie between corners goes to the first edge of the hull, counting counterclockwise from
   its leftmost corner (the lowest, if there are two). So a mirrored part may name other corners.
-- That also settles which turn `--whole-degrees` gives, if several edges that tie for width and length
+- The first edge also gives the turn for `--whole-degrees`, if several that tie for width and length
   need none, 45 or 90.
 - `--whole-degrees` rounds the true turn, and not its three printed places, so 36.4996 gives 36.
 - It keeps a part's exact turn if, at the rounded one, the part would be too wide for its strip or
@@ -42,6 +44,8 @@ None.
 - Of strips with the same width, the one that's listed first is chosen.
 - If a job has several mistakes, only one is reported: the first line that can't be read, or else
   the first count that names no listed part, or else the first part with no area.
+- A plain number, which can't name a coil, is ASCII digits, with or without a point and more digits.
+  So `24.`, `.5` and `-24` still can.
 - A second margin, gap or count for one name is a line that can't be read, even if it agrees with the
   first, or no part has that name.
 - Decimal places are counted as written, so `gap 1.5000` is a mistake. A count may have leading

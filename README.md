@@ -86,8 +86,8 @@ same direction, and names no edge. It changes no other line, and no exit code.
 One degree is `1 degree`, a turn that rounds to 0 is `none`, and one that rounds to 90 keeps its
 direction. A part that has no strip is rounded too.
 
-First it looks at the edges that tie exactly with the `width` line's edge, for both width and length.
-If any of them, or that edge itself, needs a turn of exactly none, 45 or 90, the part gets that turn,
+Before it rounds, it looks at the `width` line's edge, and at those that tie with it exactly for both
+width and length. If any of them needs a turn of exactly none, 45 or 90, the part gets that turn,
 with any strip or none, and with no warning.
 
 **A part that wouldn't fit at its rounded turn keeps its exact `turn` line.** The wedge above is 24
@@ -125,7 +125,8 @@ are mostly only tested. "Any angle" means any direction from one whole-number po
 however far apart they are.
 
 - When a part is laid with the edge that gives its width along one side margin, no corner enters
-  either side margin or sticks out of the blank. A chosen bar has room for the blank and two margins.
+  either side margin or sticks out of the blank. Nor does one when it's laid by a tied edge that
+  `--whole-degrees` takes instead. A chosen bar has room for the blank and two margins.
 - If, inside its margins, a listed strip is wide enough at any angle and long enough for the blank,
   the part gets a listed strip that's no wider. Of such strips with one width, it gets the first.
 - At no angle that gives the least width is the part shorter than as it's laid.
@@ -158,8 +159,10 @@ Less is proved of the code around them:
   comma becomes a corner, or else the line is refused.
 - The turn that's worked out for an edge, as a slope and a direction, makes that edge level.
 - At a rounded turn, a part that has a strip fits between the side margins and between a bar's end
-  margins. It fits its blank too, if that run has `--order`. The proof leaves out turns that were
-  already none, 45 or 90, and it relies on a table of sines that's only tested.
+  margins. With or without `--order`, it fits its blank too, unless the turn is marked for the
+  warning, which it never is with `--order`. This proof relies on a table of sines that's only
+  tested. It leaves out turns that were already none, 45 or 90, which lay the part by an edge, as in
+  the first rule above.
 - A report is begun if, and only if, the whole job was read and measured with no mistake found.
 - The exit code is 2 if the job couldn't be read or a mistake was found, and 3 if writing the report
   failed. Otherwise it's 1 if any part has no strip, and 0 if all have one. A crash or a closed pipe
@@ -169,7 +172,8 @@ Less is proved of the code around them:
 
 - The rest of reading: splitting lines and words, names, comments, counts, the limit of three
   places, refusing a width or length of 0, putting each entry in the job, and counting lines. So it's
-  only tested that every mistake is found, and reported with its own line.
+  only tested that every mistake is found, and reported with its own line. That includes a coil
+  that's named by a number, and each of Unicode's spaces at each place in a line.
 - Which bar each copy goes in, and so how many bars are ordered, which bars share a line, and the
   order's text. Generated jobs are compared with a model that places one copy at a time.
 - Which reason is given for a part that has no strip.
@@ -182,6 +186,10 @@ Less is proved of the code around them:
   printed, and that no other line changes. It's also only tested that turns of none, 45 and 90 stay
   as they are, and that no other turn skips the check for fit. Generated parts are turned by the
   printed angle, and measured against their stock.
+- That a tied edge which needs none, 45 or 90 is found, and is the first such, on 2,000 or so small
+  triangles and on generated parts.
+- That `don't round it` and the warning on blanks are printed just where they're due, and the count
+  of parts with no rounded turn.
 - The exit codes for a wrong command line and a closed pipe.
 - Which corners are named when several give the same measure, on a few examples.
 - Speed. An outline of n corners takes time in proportion to n log n. The tests run 200,000 corners,
