@@ -39,17 +39,24 @@ is one word, and no two strips, or two parts, may share one. A part's name can't
 that a corner is never taken for the name.
 
 A coil's name can't be a plain number, such as 24 or 24.5, since `strip 24 3000` may be a bar whose
-name was left out. Bars and parts may be named by numbers. **Not every such slip is caught:**
-`strip 24mm 3000` is still a coil that's 3000 wide, and `strip steel 304 40` is still bars that are
-304 wide.
+name was left out. Bars and parts may be named by numbers.
 
 Outside a comment, white space beyond ASCII is a mistake. A no-break space that's pasted from a web
 page looks like any other, so the message gives the first one's code, such as `U+00A0`.
 
+**Some slips aren't caught,** because they leave a job that's still valid:
+
+- If a bar's name is left out and its width has a unit, `strip 24mm 3000` is a coil that's 3000 wide.
+- If a coil's name has a space in it, `strip steel 304 40` is bars that are 304 wide.
+- White space is what Unicode calls white space, so a name may hold a character that only looks
+  blank, such as U+2800. With one after `flat`, `strip flat 24 3000` is a coil that's 3000 wide.
+- A job that's cut short can pass for a whole one. If `part w 0,0 40,0 0,30` loses its last `0`, a
+  smaller part is measured, and the exit code is 0.
+
 ## Choosing a strip
 
 A part is laid at its least width. If several edges give that width, it's laid by the one that makes
-it shortest along the strip. That length, rounded up to a thousandth, is its *blank*.
+it shortest along the strip, compared exactly. That length, rounded up to a thousandth, is its *blank*.
 
 A strip holds the part if the width plus two margins is at most WIDTH and, for bars, the blank plus
 two margins is at most LENGTH. The narrowest such strip wins, and then the first listed.
@@ -106,7 +113,8 @@ adding it would withhold says so, on bars and coils alike:
 
 - A number that begins with `~` is rounded to three places. The fraction beside it is exact.
 - An edge is one of the convex hull's, so it may bridge a dent in the outline.
-- One side of the rectangle lies on its edge, and the other three touch the corners that follow.
+- One side of the rectangle lies on its edge, and the other three touch the corners that follow. Of
+  several rectangles with the least area, it's the one with the shortest side.
 - The strip runs along the x axis, and y points up. Lay the part by the edge that `turn` names,
   if it names one, since an angle with a `~` may not do for a tight fit.
 

@@ -103,7 +103,7 @@ pub fn whole_turn(
   claim if result.turn() is some(turn) { turn == exact_turn.rounded() }
   claim if with_order { result is not :outgrows_blank(_) }
 
-  // Rules 1 and 10 of NOTES.md, for a turn that rounding has changed.
+  // Rule 1 of NOTES.md, for a turn that rounding has changed.
   claim if result.turn() is some(turn)
       and placement.strip is some(at)
       and not exact_turn.is_whole() {
