@@ -1,6 +1,7 @@
 import ./samples { points, written }
 
-fn parse(text: [u8]) -> Job {
+// Reads a job from text. The tests of other modules use this too.
+pub fn parse(text: [u8]) -> Job {
   var reader = Reader.new()
   for line in text.split('\n') { reader.add_line(line) }
   reader.finish()

@@ -2,9 +2,7 @@ import ./job
 
 // Rounds the turn of the job's first part. The job must give that part a strip.
 fn rounding(text: Str, with_order: Bool = false) -> Rounding {
-  var reader = job.Reader.new()
-  for line in text.lines() { reader.add_line(line) }
-  listed = reader.finish()
+  listed = job.parse(text)
   placement = plan.place_all(listed)[0]
   expect placement.strip is not none
   whole_turn(listed.parts[0].outline, placement, listed, with_order)

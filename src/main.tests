@@ -4,6 +4,7 @@ import tasks
 import server/scenarios { CommandResult, run_command, start_command }
 import ./audit
 import ./geometry { Point, max_coordinate }
+import ./job
 import ./order_model { Shop }
 import ./samples { Sketch, drawn, points, written }
 
@@ -320,9 +321,7 @@ test "a file that isn't UTF-8 is refused at that line" with scenarios {
 }
 
 fn answer(input: [u8]) -> List<Text> {
-  var reader = job.Reader.new()
-  for line in input.split('\n') { reader.add_line(line) }
-  listed = reader.finish()
+  listed = job.parse(input)
   plan.place_all(listed).map(placement => report.describe("part", placement, listed))
 }
 
