@@ -2,6 +2,7 @@
 // the text alone, tries every pair of corners, and shares no arithmetic with the program.
 import big { Integer }
 import ./geometry { Point }
+import ./printed { Block }
 
 data Exact { over: Integer, under: Integer }
 
@@ -113,7 +114,7 @@ fn read_blanks(line: Str, form: Str) -> List<Text> {
 
 // Returns the square of the width.
 fn check_width(line: Str, outline: [Point]) -> Exact {
-  blanks = read_blanks(line, "width $ (squared: $), from edge $ to $")
+  blanks = read_blanks(line, "$ (squared: $), from edge $ to $")
   (edge, top) = (read_edge(blanks[2], outline), read_corner(blanks[3], outline))
   width = edge.frame(outline).height
   expect outline.all(point => edge.above(point) <= edge.above(top))
@@ -124,7 +125,7 @@ fn check_width(line: Str, outline: [Point]) -> Exact {
 }
 
 fn check_span(line: Str, outline: [Point]) {
-  blanks = read_blanks(line, "span $ (squared: $), from $ to $")
+  blanks = read_blanks(line, "$ (squared: $), from $ to $")
   span = Ruler { from: read_corner(blanks[2], outline), to: read_corner(blanks[3], outline) }
   expect rulers(outline).all(ruler => ruler.along(ruler.to) <= span.along(span.to))
   expect_root(blanks[0], product_over(span.along(span.to), 1, 1))
@@ -134,7 +135,7 @@ fn check_span(line: Str, outline: [Point]) {
 fn check_rectangle(line: Str, outline: [Point]) {
   is_rounded = line.contains("area ~")
   area = if is_rounded { "$ (exactly $)" } else { "$" }
-  blanks = read_blanks(line, "rectangle $ by $, area {area}, on edge $, other sides at $ $ $")
+  blanks = read_blanks(line, "$ by $, area {area}, on edge $, other sides at $ $ $")
   edge = read_edge(blanks[blanks.size - 4], outline)
   [front, top, back] =
     blanks.last_items(3).map(word => read_corner(word, outline)) else panic("there are three")
@@ -168,13 +169,13 @@ fn check_strip(line: Str, width: Exact, stock: Stock) {
     if room.compare(width) == 0 { expected += ", with nothing to spare" }
   }
 
-  expect line == "  strip      {expected}"
+  expect line == expected
 }
 
 // Returns degrees counterclockwise.
 fn read_turn(text: Str) -> F64 {
-  if text == "  turn       none" { return 0.0 }
-  blanks = read_blanks(text, "turn $ degrees $")
+  if text == "none" { return 0.0 }
+  blanks = read_blanks(text, "$ degrees $")
   degrees = blanks[0].trim_prefix("~").to_float() else panic("expected a number")
   expect 0.0 <= degrees <= 90.0 and blanks[1] is "clockwise" | "counterclockwise"
   if blanks[1] == "clockwise" { -degrees } else { degrees }
@@ -199,26 +200,26 @@ fn check_turn(line: Str, width: Exact, outline: [Point]) {
   }
 }
 
-pub fn check(report: Str, name: Str, outline: [Point], stock: Stock) {
-  lines = report.lines()
-  expect lines.size == 6 and lines[0] == "part {name}"
-  width = check_width(lines[1], outline)
-  check_span(lines[2], outline)
-  check_rectangle(lines[3], outline)
-  check_strip(lines[4], width, stock)
-  check_turn(lines[5], width, outline)
+// Checks a part's block from a run with no options.
+pub fn check(part: Block, name: Str, outline: [Point], stock: Stock) {
+  expect part.name == name and part.blank is none
+  width = check_width(part.width, outline)
+  check_span(part.span, outline)
+  check_rectangle(part.rectangle, outline)
+  check_strip(part.strip, width, stock)
+  check_turn(part.turn, width, outline)
 }
 
-// Laid by the edge that the report's turn names, the part is as short as its width allows, and the
+// Laid by the edge that the turn names, the part is as short as its width allows, and the
 // blank is that length rounded up.
-pub fn check_blank(line: Str, report: Str, outline: [Point]) {
-  (_, some(rest)) = report.lines()[5].cut(',') else panic("expected a comma")
+pub fn check_blank(line: Str, turn_line: Str, outline: [Point]) {
+  (_, some(rest)) = turn_line.cut(',') else panic("expected a comma")
   laid = read_edge(read_blanks(rest, "to lay edge $ along the strip")[0], outline).frame(outline)
   for other in rulers(outline).map(ruler => ruler.frame(outline)) {
     expect laid.height.compare(other.height) < 0 or laid.length.compare(other.length) <= 0
   }
 
-  (units, after) = read_blanks(line, "blank $ long, count 1")[0].cut('.')
+  (units, after) = read_blanks(line, "$ long, count 1")[0].cut('.')
   places = after else ""
   expect places.size <= 3 and after != "" and not places.ends_with("0")
   blank = read_decimal("{units}.{places.pad_end(3, '0')}")
@@ -282,7 +283,7 @@ pub fn check_whole_turn(line: Str, exact_line: Str, outline: [Point], room: Room
   (_, some(rest)) = exact_line.cut(',') else panic("expected a comma")
   edge = read_edge(read_blanks(rest, "to lay edge $ along the strip")[0], outline)
   if tied_whole_turn(edge.frame(outline), outline) is some(turn) {
-    expect line == "  turn       {turn}"
+    expect line == turn
     return
   }
 
@@ -305,7 +306,9 @@ pub fn check_whole_turn(line: Str, exact_line: Str, outline: [Point], room: Room
 
   turn = line.trim_suffix("; longer than its blank, so not for an order")
   expect excess < 1e-9 and not turn.contains("~")
-  expect read_turn(turn.replace(" 1 degree ", " 1 degrees ")) == degrees
+  expect read_turn(
+    if turn.starts_with("1 degree ") { turn.replace("degree", "degrees") } else { turn }
+  ) == degrees
   if turn == line {
     expect length - room.blank < 1e-9
   } else {

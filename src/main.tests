@@ -1,7 +1,7 @@
 // These tests run the real main on a simulated machine. They cover the command line and the exit
 // codes, and those in end_to_end/ cover each of the other subjects.
-import tasks
 import server/scenarios { CommandResult, run_command, start_command }
+import ./printed
 
 pub const shop: Str = embed "../examples/shop.job"
 const shop_report: Str = embed "../examples/shop.report"
@@ -12,6 +12,11 @@ pub fn with_tool(scene: fn()) {
 
 pub fn refusal(message: Str) -> CommandResult {
   CommandResult { exit_code: 2, stderr: "calipers: {message}\n" }
+}
+
+// Runs a job, and splits its report.
+pub fn report_of(args: Str, input: Str) -> printed.Report {
+  printed.read(run_command(args, input: input).stdout)
 }
 
 test "a job is read from a file or from standard input" with scenarios {
@@ -29,8 +34,8 @@ test "a part that fits no strip is still measured, and so are those after it" wi
   with_tool(() => {
     ran = run_command("", input: "strip s 2.399\npart big 0,0 4,0 0,3\npart small 0,0 1,0 0,1")
     expect ran.exit_code == 1 and ran.stderr == "calipers: no strip holds 1 part\n"
-    expect ran.stdout.lines().filter(line => line.starts_with("  strip"))
-      == ["  strip      no listed strip is wide enough", "  strip      s (2.399 wide)"]
+    expect printed.read(ran.stdout).parts.map(part => part.strip)
+      == ["no listed strip is wide enough", "s (2.399 wide)"]
   })
 }
 

@@ -1,7 +1,8 @@
 // What --order adds to the report.
 import server/scenarios { CommandResult, run_command }
-import ../main { refusal, with_tool }
+import ../main { refusal, report_of, with_tool }
 import ../order_model { Shop }
+import ../printed { Block, Report }
 
 const order_job: Str = embed "../../examples/order.job"
 const order_report: Str = embed "../../examples/order.report"
@@ -14,20 +15,18 @@ test "--order adds each part's blank, and what to buy" with scenarios {
     expect run_command("--order", input: "{order_job}count tab 3")
       == refusal("line 12: 'tab' already has a count")
 
-    parts = order_report.cut_text("\norder ").0.lines()
-    expect run_command("", input: order_job).stdout.lines()
-      == parts.filter(line => not line.starts_with("  blank"))
+    parts = printed.read(order_report).parts.map(part => Block { ..part, blank: none })
+    expect report_of("", order_job) == Report { parts, order: "" }
   })
 }
 
 // Compares all of the report but each part's name, measures and turn.
 fn expect_order(input: Str, exit_code: Int, expected: Str) {
-  skipped = ["part ", "  width  ", "  span  ", "  rectangle  ", "  turn  "]
   with_tool(() => {
     ran = run_command("--order", input: input)
-    text = ran.stdout.replace("\n\npart ", "\npart ")
-    kept = text.lines().filter(line => not skipped.any(start => line.starts_with(start)))
-    expect kept == expected.lines() and ran.exit_code == exit_code
+    Report { parts, order } = printed.read(ran.stdout)
+    kept = parts.map(part => "  strip      {part.strip}\n  blank      {part.blank_line()}\n")
+    expect kept.join("") + order == "{expected}\n" and ran.exit_code == exit_code
   })
 }
 
@@ -158,9 +157,8 @@ test "the order matches the model" (sample: Shop) with scenarios {
   expected = sample.order()
   with_tool(() => {
     ran = run_command("--order", input: sample.job())
-    lines = ran.stdout.lines()
-    last_blank = lines.find_last_where(line => line.starts_with("  blank")) else -1
-    expect lines[last_blank + 1..] == expected.lines()
+    Report { parts, order } = printed.read(ran.stdout)
+    expect parts.all(part => part.blank is not none) and order == expected
     expect ran.exit_code == if expected.contains("not ordered") { 1 } else { 0 }
   })
 }

@@ -3,7 +3,8 @@ import random
 import server/scenarios { run_command }
 import ../audit
 import ../geometry { Point, max_coordinate }
-import ../main { with_tool }
+import ../main { report_of, with_tool }
+import ../printed { Block }
 import ../samples { Sketches, drawn, points, scattered, written }
 
 test "a part is laid by its narrowest width, even if its rectangle would stick out" with scenarios {
@@ -22,9 +23,8 @@ test "a part is laid by its narrowest width, even if its rectangle would stick o
 test "it's the width that leaves nothing to spare, and not the rectangle" with scenarios {
   (listed, said) = each(("57.6", "s (57.6 wide), with nothing to spare"), ("60", "s (60 wide)"))
   with_tool(() => {
-    lines =
-      run_command("", input: "strip s {listed}\npart p 0,0 60,0 60,27 16,60 0,60").stdout.lines()
-    expect lines[3].starts_with("  rectangle  60 by 60,") and lines[4] == "  strip      {said}"
+    part = report_of("", "strip s {listed}\npart p 0,0 60,0 60,27 16,60 0,60").parts[0]
+    expect part.rectangle.starts_with("60 by 60,") and part.strip == said
   })
 }
 
@@ -45,7 +45,7 @@ test "a strip has to hold the part and its margins, both across and along" with 
   with_tool(() => {
     input = "strip sliver 10\nstrip under 63.9999\n{strips}\npart wedge 0,0 40,0 0,30\nmargin 20"
     ran = run_command("", input: input)
-    expect ran.exit_code == exit_code and ran.stdout.lines()[4] == "  strip      {said}"
+    expect ran.exit_code == exit_code and printed.read(ran.stdout).parts[0].strip == said
   })
 }
 
@@ -74,14 +74,12 @@ fn audit_job(outlines: [List<Point>], edit rng: random.Rng) {
   ran = run_command("", input: lines.join("\n"))
   expect ran.exit_code == if ran.stdout.contains("no listed strip") { 1 } else { 0 }
 
-  reports = ran.stdout.split_text("\n\n").filter(report => not report.is_empty())
-  expect reports.size == parts.size
-  for at, outline in parts { audit.check(reports[at], "p{at}", outline, stock) }
-
-  ordered = run_command("--order", input: lines.join("\n")).stdout.lines()
-  blanks = ordered.filter(line => line.starts_with("  blank"))
-  expect blanks.size == parts.size
-  for at, outline in parts { audit.check_blank(blanks[at], reports[at], outline) }
+  (plain, ordered) = (printed.read(ran.stdout), report_of("--order", lines.join("\n")))
+  expect plain.parts.size == parts.size and plain.order == "" and ordered.parts.size == parts.size
+  for at, outline in parts {
+    audit.check(plain.parts[at], "p{at}", outline, stock)
+    audit.check_blank(ordered.parts[at].blank_line(), plain.parts[at].turn, outline)
+  }
 }
 
 test "the report is true of small parts, where ties are common" (sketches: Sketches, seed: u64)
@@ -117,9 +115,10 @@ test "the report is true of slivers, and of parts that fill the grid" with scena
   with_tool(() => audit_job(outlines.map(pairs => points(pairs)), edit rng))
 }
 
-// Returns a report's measures and strip, without the corners or the turn.
-fn printed_measures(report: Str) -> List<Text> {
-  report.lines()[1..5].map(line => "{line.cut_text(", from ").0.cut_text(", on edge ").0}")
+// Returns a part's measures and strip, without the corners or the turn.
+fn printed_measures(part: Block) -> List<Text> {
+  lines = [part.width, part.span, part.rectangle, part.strip]
+  lines.map(line => "{line.cut_text(", from ").0.cut_text(", on edge ").0}")
 }
 
 test "a shifted or mirrored part is printed with the same measures and strip" with scenarios {
@@ -142,10 +141,10 @@ test "a shifted or mirrored part is printed with the same measures and strip" wi
         input.add("part p{motion} {written(moved)}\n")
       }
 
-      reports =
-        run_command("", input: input).stdout.split_text("\n\n").map(text => printed_measures(text))
-      expect reports.size == 8 and reports.all(measures => measures == reports[0])
-      expect reports[0][3].starts_with("  strip      first ")
+      plain = report_of("", input)
+      first = plain.parts[0]
+      expect plain.parts.size == 8 and plain.order == "" and first.strip.starts_with("first ")
+      expect plain.parts.all(part => printed_measures(part) == printed_measures(first))
     }
   )
 }

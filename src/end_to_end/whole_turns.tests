@@ -3,7 +3,8 @@ import random
 import server/scenarios { CommandResult, run_command }
 import ../audit
 import ../geometry { Point }
-import ../main { refusal, with_tool }
+import ../main { refusal, report_of, with_tool }
+import ../printed
 import ../samples { Sketches, drawn, scattered, written }
 
 const not_for_an_order = "; longer than its blank, so not for an order"
@@ -12,17 +13,11 @@ const not_for_an_order = "; longer than its blank, so not for an order"
 // it is without that option.
 fn expect_turns(args: Str, input: Str, turns: [Str], message: Str? = none) {
   plain = run_command(args.replace("--whole-degrees", "").trim(), input: input)
-  var stdout = "", used = 0
-  for line in plain.stdout.lines() {
-    if line.starts_with("  turn  ") {
-      stdout.add("  turn       {turns[used]}\n")
-      used += 1
-    } else {
-      stdout.add("{line}\n")
-    }
-  }
+  var expected = printed.read(plain.stdout)
+  expect expected.parts.size == turns.size
+  for at, turn in turns { expected.parts[at].turn = turn }
 
-  expect used == turns.size
+  stdout = expected.text()
   stderr = if message is some(text) { "calipers: {text}\n{plain.stderr}" } else { plain.stderr }
   expect run_command(args, input: input) == CommandResult { ..plain, stdout, stderr }
 }
@@ -150,8 +145,8 @@ test "a rounded turn that --order would withhold says so, on bars and coils" wit
   ]))
 }
 
-fn number_in(line: Str) -> F64 {
-  line.words().get(1)?.trim_prefix("~").to_float() else panic("expected a number")
+fn first_number(line: Str) -> F64 {
+  line.words().first()?.trim_prefix("~").to_float() else panic("expected a number")
 }
 
 test "a turn is rounded if, and only if, the drawn part then fits its stock" with scenarios {
@@ -162,29 +157,26 @@ test "a turn is rounded if, and only if, the drawn part then fits its stock" wit
       outline = scattered(60, edit rng)
       if not audit.has_area(outline) { continue }
       part = "part p {written(outline)}\n"
-      measured = run_command("--order", input: part).stdout.lines()
-      blank = number_in(measured[6])
+      measured = report_of("--order", part).parts[0]
+      blank = first_number(measured.blank_line())
 
       // There's about as much to spare as half a degree can take.
       margin = F64(rng.below(3))
-      across = number_in(measured[1]) + F64(1 + rng.below(300)) / 1000.0
+      across = first_number(measured.width) + F64(1 + rng.below(300)) / 1000.0
       along = blank + F64(rng.below(100)) / 1000.0
       bar = if is_bar { (along + 2.0 * margin).to_fixed(3) } else { "" }
       input = "{part}margin {margin}\nstrip s {(across + 2.0 * margin).to_fixed(3)} {bar}"
 
-      plain = run_command(order.trim(), input: input).stdout.lines()
+      var expected = report_of(order.trim(), input)
       ran = run_command("{order}--whole-degrees", input: input)
-      lines = ran.stdout.lines()
-      expect ran.exit_code == 0 and lines[..5] == plain[..5] and lines[6..] == plain[6..]
+      turn = printed.read(ran.stdout).parts[0].turn
+      exact_turn = replace(edit expected.parts[0].turn, turn)
+      expect ran.exit_code == 0 and ran.stdout == expected.text()
 
       length = if order != "" { blank } else if is_bar { along } else { F64.infinity() }
-      audit.check_whole_turn(lines[5], plain[5], outline, audit.Room {
-        across,
-        along: length,
-        blank,
-      })
+      audit.check_whole_turn(turn, exact_turn, outline, audit.Room { across, along: length, blank })
 
-      is_kept = lines[5].contains("~")
+      is_kept = turn.contains("~")
       expect ran.stderr == if is_kept { "calipers: no rounded turn for 1 part\n" } else { "" }
       if is_kept { kept += 1 }
     }
@@ -225,13 +217,12 @@ fn audit_whole_turns(outlines: [List<Point>], has_strip: Bool) {
   var input = if has_strip { "strip s 100\n" } else { "" }
   for at, outline in parts { input.add("part p{at} {written(outline)}\n") }
 
-  // Each block is followed by an empty line, and has a blank in an order.
-  plain = run_command("--order", input: input).stdout.lines()
-  lines = run_command("--whole-degrees", input: input).stdout.lines()
+  exact = report_of("--order", input).parts
+  rounded = report_of("--whole-degrees", input).parts
   for at, outline in parts {
-    blank = if has_strip { number_in(plain[8 * at + 6]) } else { F64.infinity() }
+    blank = if has_strip { first_number(exact[at].blank_line()) } else { F64.infinity() }
     room = audit.Room { across: 100.0, along: F64.infinity(), blank }
-    audit.check_whole_turn(lines[7 * at + 5], plain[8 * at + 5], outline, room)
+    audit.check_whole_turn(rounded[at].turn, exact[at].turn, outline, room)
   }
 }
 
