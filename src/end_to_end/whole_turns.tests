@@ -9,6 +9,9 @@ import ../samples { Sketches, drawn, scattered, written }
 
 const not_for_an_order = "; longer than its blank, so not for an order"
 
+const kept_wedge =
+  "~36.870 degrees counterclockwise, to lay edge (40,0)-(0,30) along the strip; don't round it"
+
 // Expects these turns with --whole-degrees, and this message before any other. All else is just as
 // it is without that option.
 fn expect_turns(args: Str, input: Str, turns: [Str], message: Str? = none) {
@@ -91,35 +94,32 @@ test "--whole-degrees rounds a part that has no strip, and keeps the exit codes"
   })
 }
 
-test "a part that wouldn't fit at its rounded turn keeps the exact one" with scenarios {
-  input =
-    "strip narrow 24\nstrip wide 40\npart wedge 0,0 40,0 0,30\npart plate 0,0 40,30 28,46 -12,16"
-  wedge =
-    "~36.870 degrees counterclockwise, to lay edge (40,0)-(0,30) along the strip; don't round it"
-  plate = "~36.870 degrees clockwise, to lay edge (0,0)-(40,30) along the strip; don't round it"
+test "a part that wouldn't fit at its rounded turn keeps the exact one, and is counted"
+    with scenarios {
+  (stock, corners, edge) = each(
+    ("strip narrow 24\nstrip wide 40", "0,0 40,30 28,46 -12,16", "(0,0)-(40,30)"),
+    ("strip s 100 1000\nstrip tight 24", "0,0 400,300 370,340 -30,40", "(0,0)-(400,300)"),
+  )
+
+  // The wedge would be too wide, and the plate too long for its blank. Its copies count as one.
+  input = "{stock}\npart wedge 0,0 40,0 0,30\npart plate {corners}\ncount plate 2"
+  warned = "37 degrees clockwise{not_for_an_order}"
+  kept = "~36.870 degrees clockwise, to lay edge {edge} along the strip; don't round it"
   with_tool(() => {
-    warned = "37 degrees clockwise{not_for_an_order}"
-    expect_turns("--whole-degrees", input, [wedge, warned], "no rounded turn for 1 part")
-    expect_turns("--whole-degrees --order", input, [wedge, plate], "no rounded turn for 2 parts")
+    expect_turns("--whole-degrees", input, [kept_wedge, warned], "no rounded turn for 1 part")
+    expect_turns(
+      "--whole-degrees --order",
+      input,
+      [kept_wedge, kept],
+      "no rounded turn for 2 parts",
+    )
   })
 }
 
-test "an exact turn that's kept says not to round it, and is counted" with scenarios {
-  r = "~36.870 degrees clockwise, to lay edge (0,0)-(400,300) along the strip; don't round it"
-  w = "~36.870 degrees counterclockwise, to lay edge (40,0)-(0,30) along the strip; don't round it"
+test "the count of kept turns comes before that of parts with no strip" with scenarios {
+  input = "strip s 24\npart wedge 0,0 40,0 0,30\n"
   with_tool(() => {
-    input = "strip s 24\npart w 0,0 40,0 0,30\n"
-    expect_turns("--whole-degrees", input, [w], "no rounded turn for 1 part")
-
-    // It's parts that are counted, and not copies.
-    ordered = """
-      strip s 100 1000
-      strip tight 24
-      part r 0,0 400,300 370,340 -30,40
-      count r 2
-      part w 0,0 40,0 0,30
-      """
-    expect_turns("--whole-degrees --order", ordered, [r, w], "no rounded turn for 2 parts")
+    expect_turns("--whole-degrees", input, [kept_wedge], "no rounded turn for 1 part")
 
     ran = run_command("--whole-degrees", input: "part big 0,0 400,0 0,300\n{input}")
     expect ran.exit_code == 1
