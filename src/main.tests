@@ -30,6 +30,22 @@ test "a job is read from a file or from standard input" with scenarios {
   })
 }
 
+test "a job may have a byte-order mark, CR LF, tabs, signs and repeated corners" with scenarios {
+  input = "\u{feff}# Saved with CR LF.\r\nstrip under 23.9999999999999999999999\r\nstrip first 24.0\r\n\r\n"
+    + "strip second 24\r\npart wedge#2\t0,0 +40,0 0,30 10,10 20,0 0,0  # It has a dent.\r\n"
+  expected = """
+    part wedge#2
+      width      24 (squared: 576), from edge (40,0)-(0,30) to (0,0)
+      span       50 (squared: 2500), from (0,30) to (40,0)
+      rectangle  24 by 50, area 1200, on edge (40,0)-(0,30), other sides at (0,30) (0,0) (40,0)
+      strip      first (24.0 wide), with nothing to spare
+      turn       ~36.870 degrees counterclockwise, to lay edge (40,0)-(0,30) along the strip
+    """
+  with_tool(() => {
+    expect run_command("-", input: input) == CommandResult { stdout: "{expected}\n" }
+  })
+}
+
 test "a part that fits no strip is still measured, and so are those after it" with scenarios {
   with_tool(() => {
     ran = run_command("", input: "strip s 2.399\npart big 0,0 4,0 0,3\npart small 0,0 1,0 0,1")

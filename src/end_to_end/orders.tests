@@ -113,6 +113,64 @@ test "short bars are passed over, and parts with no strip aren't ordered" with s
   expect_order(input, 1, expected)
 }
 
+test "one order may have both bars and a coil" with scenarios {
+  input = """
+    strip bar 1 10
+    strip coil 2
+    part three 0,0 3,0 3,1 0,1
+    part four 0,0 4,0 4,1 0,1
+    part short 0,0 5,0 5,2 0,2
+    part long 0,0 11,0 11,1 0,1
+    count three 004
+    count four 2
+    count short 3
+    """
+  expected = """
+    part three
+      width      1 (squared: 1), from edge (0,0)-(3,0) to (3,1)
+      span       ~3.162 (squared: 10), from (0,0) to (3,1)
+      rectangle  1 by 3, area 3, on edge (0,0)-(3,0), other sides at (3,0) (3,1) (0,1)
+      strip      bar (1 wide), with nothing to spare
+      turn       none, to lay edge (0,0)-(3,0) along the strip
+      blank      3 long, count 4
+
+    part four
+      width      1 (squared: 1), from edge (0,0)-(4,0) to (4,1)
+      span       ~4.123 (squared: 17), from (0,0) to (4,1)
+      rectangle  1 by 4, area 4, on edge (0,0)-(4,0), other sides at (4,0) (4,1) (0,1)
+      strip      bar (1 wide), with nothing to spare
+      turn       none, to lay edge (0,0)-(4,0) along the strip
+      blank      4 long, count 2
+
+    part short
+      width      2 (squared: 4), from edge (0,0)-(5,0) to (5,2)
+      span       ~5.385 (squared: 29), from (0,0) to (5,2)
+      rectangle  2 by 5, area 10, on edge (0,0)-(5,0), other sides at (5,0) (5,2) (0,2)
+      strip      coil (2 wide), with nothing to spare
+      turn       none, to lay edge (0,0)-(5,0) along the strip
+      blank      5 long, count 3
+
+    part long
+      width      1 (squared: 1), from edge (0,0)-(11,0) to (11,1)
+      span       ~11.045 (squared: 122), from (0,0) to (11,1)
+      rectangle  1 by 11, area 11, on edge (0,0)-(11,0), other sides at (11,0) (11,1) (0,1)
+      strip      coil (2 wide)
+      turn       none, to lay edge (0,0)-(11,0) along the strip
+      blank      11 long, count 1
+
+    order bar (1 wide): 3 bars of 10
+      1 bar: four x2; offcut 2
+      1 bar: three x3; offcut 1
+      1 bar: three x1; offcut 7
+
+    order coil (2 wide): 26 of coil
+      long x1, short x3
+    """
+  with_tool(() => {
+    expect run_command("--order", input: input) == CommandResult { stdout: "{expected}\n" }
+  })
+}
+
 test "a million of the longest part add up exactly" with scenarios {
   input = """
     strip coil 1

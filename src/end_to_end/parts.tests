@@ -1,6 +1,6 @@
 // The measures, the strip and the turn that are printed for each part.
 import random
-import server/scenarios { run_command }
+import server/scenarios { CommandResult, run_command }
 import ../audit
 import ../geometry { Point, max_coordinate }
 import ../main { report_of, with_tool }
@@ -46,6 +46,44 @@ test "a strip has to hold the part and its margins, both across and along" with 
     input = "strip sliver 10\nstrip under 63.9999\n{strips}\npart wedge 0,0 40,0 0,30\nmargin 20"
     ran = run_command("", input: input)
     expect ran.exit_code == exit_code and printed.read(ran.stdout).parts[0].strip == said
+  })
+}
+
+test "a mirrored part has the same measures, at its own corners" with scenarios {
+  input = """
+    strip s 4.3
+    part cut 0,0 5,0 5,1 1,5 0,5
+    part acute 0,0 6,0 2,5
+    part mirrored 100,-7 94,-7 98,-2
+    """
+  expected = """
+    part cut
+      width      ~4.243 (squared: 18), from edge (5,1)-(1,5) to (0,0)
+      span       ~7.071 (squared: 50), from (5,0) to (0,5)
+      rectangle  5 by 5, area 25, on edge (0,0)-(5,0), other sides at (5,0) (1,5) (0,5)
+      strip      s (4.3 wide)
+      turn       45 degrees counterclockwise, to lay edge (5,1)-(1,5) along the strip
+
+    part acute
+      width      ~4.685 (squared: 900/41), from edge (6,0)-(2,5) to (0,0)
+      span       ~6.403 (squared: 41), from (2,5) to (6,0)
+      rectangle  ~4.685 by ~6.403, area 30, on edge (6,0)-(2,5), other sides at (2,5) (0,0) (6,0)
+      strip      no listed strip is wide enough
+      turn       ~51.340 degrees counterclockwise, to lay edge (6,0)-(2,5) along the strip
+
+    part mirrored
+      width      ~4.685 (squared: 900/41), from edge (98,-2)-(94,-7) to (100,-7)
+      span       ~6.403 (squared: 41), from (94,-7) to (98,-2)
+      rectangle  ~4.685 by ~6.403, area 30, on edge (98,-2)-(94,-7), other sides at (94,-7) (100,-7) (98,-2)
+      strip      no listed strip is wide enough
+      turn       ~51.340 degrees clockwise, to lay edge (98,-2)-(94,-7) along the strip
+    """
+  with_tool(() => {
+    expect run_command("", input: input) == CommandResult {
+      exit_code: 1,
+      stdout: "{expected}\n",
+      stderr: "calipers: no strip holds 2 parts\n",
+    }
   })
 }
 

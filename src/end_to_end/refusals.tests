@@ -74,6 +74,14 @@ test "the first count with no part comes after unreadable lines, and before flat
   })
 }
 
+test "a part with no name is reported before an earlier one with no area" with scenarios {
+  input = "strip left,top 40\npart flat 0,0 1,1 2,2\npart 0,0 40,0 40,30 0,30\n"
+  with_tool(() => {
+    expect run_command("", input: input)
+      == refusal("line 3: expected the part's name, which can't have a comma, but found '0,0'")
+  })
+}
+
 test "a file that isn't UTF-8 is refused at that line" with scenarios {
   with_tool(() => {
     scenarios.write_file("latin", concat([shop, "part caf", [0xe9], " 0,0 1,0 0,1\n"]))

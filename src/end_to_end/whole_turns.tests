@@ -81,6 +81,13 @@ test "--whole-degrees goes with --order, either way round" with scenarios {
   })
 }
 
+test "a job with no parts has an empty report, with both options" with scenarios {
+  input = "# No parts yet.\nstrip bar 25 3000\nmargin 1\n"
+  with_tool(() => {
+    expect run_command("--order --whole-degrees", input: input) == CommandResult {}
+  })
+}
+
 test "--whole-degrees rounds a part that has no strip, and keeps the exit codes" with scenarios {
   args = each("--whole-degrees", "--whole-degrees --order")
   with_tool(() => {
@@ -124,6 +131,54 @@ test "the count of kept turns comes before that of parts with no strip" with sce
     ran = run_command("--whole-degrees", input: "part big 0,0 400,0 0,300\n{input}")
     expect ran.exit_code == 1
     expect ran.stderr == "calipers: no rounded turn for 1 part\ncalipers: no strip holds 1 part\n"
+  })
+}
+
+test "one report may have kept, warned and rounded turns, and a part with no strip" with scenarios {
+  input = """
+    margin 1
+    strip short 23 52.045
+    strip long 28 52.057
+    part thin 0,0 40,30 28,46 -12,16
+    part broad 0,0 40,30 25,50 -15,20
+    part wedge 0,0 40,0 0,30
+    part big 0,0 400,0 0,300
+    """
+  expected = """
+    part thin
+      width      20 (squared: 400), from edge (0,0)-(40,30) to (28,46)
+      span       ~53.852 (squared: 2900), from (-12,16) to (40,30)
+      rectangle  20 by 50, area 1000, on edge (-12,16)-(0,0), other sides at (0,0) (40,30) (28,46)
+      strip      short (23 wide)
+      turn       ~36.870 degrees clockwise, to lay edge (0,0)-(40,30) along the strip; don't round it
+
+    part broad
+      width      25 (squared: 625), from edge (0,0)-(40,30) to (25,50)
+      span       ~55.902 (squared: 3125), from (-15,20) to (40,30)
+      rectangle  25 by 50, area 1250, on edge (-15,20)-(0,0), other sides at (0,0) (40,30) (25,50)
+      strip      long (28 wide)
+      turn       37 degrees clockwise; longer than its blank, so not for an order
+
+    part wedge
+      width      24 (squared: 576), from edge (40,0)-(0,30) to (0,0)
+      span       50 (squared: 2500), from (0,30) to (40,0)
+      rectangle  24 by 50, area 1200, on edge (40,0)-(0,30), other sides at (0,30) (0,0) (40,0)
+      strip      long (28 wide)
+      turn       37 degrees counterclockwise
+
+    part big
+      width      240 (squared: 57600), from edge (400,0)-(0,300) to (0,0)
+      span       500 (squared: 250000), from (0,300) to (400,0)
+      rectangle  240 by 500, area 120000, on edge (400,0)-(0,300), other sides at (0,300) (0,0) (400,0)
+      strip      no listed strip is wide enough
+      turn       37 degrees counterclockwise
+    """
+  with_tool(() => {
+    expect run_command("--whole-degrees", input: input) == CommandResult {
+      exit_code: 1,
+      stdout: "{expected}\n",
+      stderr: "calipers: no rounded turn for 1 part\ncalipers: no strip holds 1 part\n",
+    }
   })
 }
 
@@ -209,6 +264,32 @@ test "of several whole turns that tie, the first is given" with scenarios {
   // All of the octagon's edges tie. The first is tilted, and the next is level.
   octagon = "part p 6,3 2,6 -3,6 -6,2 -6,-3 -2,-6 3,-6 6,-2"
   with_tool(() => expect_turns("--whole-degrees", "strip s 12\n{octagon}", ["none"]))
+}
+
+test "the other lines keep their edges, whichever edge gives the whole turn" with scenarios {
+  input = """
+    strip s 50
+    part thirty 0,0 100,0 174,100
+    part octagon 6,3 2,6 -3,6 -6,2 -6,-3 -2,-6 3,-6 6,-2
+    """
+  expected = """
+    part thirty
+      width      ~49.828 (squared: 25000000/10069), from edge (174,100)-(0,0) to (100,0)
+      span       ~200.689 (squared: 40276), from (0,0) to (174,100)
+      rectangle  ~49.828 by ~200.689, area 10000, on edge (174,100)-(0,0), other sides at (0,0) (100,0) (174,100)
+      strip      s (50 wide)
+      turn       30 degrees clockwise
+
+    part octagon
+      width      12 (squared: 144), from edge (-6,-3)-(-2,-6) to (6,3)
+      span       ~13.416 (squared: 180), from (-6,-3) to (6,3)
+      rectangle  12 by 12, area 144, on edge (-6,-3)-(-2,-6), other sides at (3,-6) (6,3) (-3,6)
+      strip      s (50 wide)
+      turn       none
+    """
+  with_tool(() => {
+    expect run_command("--whole-degrees", input: input) == CommandResult { stdout: "{expected}\n" }
+  })
 }
 
 // Runs the outlines as one job, with a coil that's wide enough at any turn or with no strip at all.
