@@ -95,50 +95,50 @@ fn read_edge(word: Str, outline: [Point]) -> Ruler {
   edge
 }
 
-// Returns the words that stand where the form has a $.
-fn read_blanks(line: Str, form: Str) -> List<Text> {
-  (words, slots) = (line.words().list(), form.words().list())
-  expect words.size == slots.size
-  var blanks = List<Text>()
-  for at, slot in slots {
-    (before, some(after)) = slot.cut('$') else {
-      expect words[at] == slot
+// Each $ in the form is a slot. Returns what the line has in each one.
+fn read_slots(line: Str, form: Str) -> List<Text> {
+  (words, patterns) = (line.words().list(), form.words().list())
+  expect words.size == patterns.size
+  var slots = List<Text>()
+  for at, pattern in patterns {
+    (before, some(after)) = pattern.cut('$') else {
+      expect words[at] == pattern
       continue
     }
 
-    blanks.push(words[at].strip_prefix(before)?.strip_suffix(after) else panic("expected {slot}"))
+    slots.push(words[at].strip_prefix(before)?.strip_suffix(after) else panic("expected {pattern}"))
   }
 
-  blanks
+  slots
 }
 
 // Returns the square of the width.
 fn check_width(line: Str, outline: [Point]) -> Exact {
-  blanks = read_blanks(line, "$ (squared: $), from edge $ to $")
-  (edge, top) = (read_edge(blanks[2], outline), read_corner(blanks[3], outline))
+  slots = read_slots(line, "$ (squared: $), from edge $ to $")
+  (edge, top) = (read_edge(slots[2], outline), read_corner(slots[3], outline))
   width = edge.frame(outline).height
   expect outline.all(point => edge.above(point) <= edge.above(top))
   expect rulers(outline).all(ruler => width.compare(ruler.frame(outline).height) <= 0)
-  expect_root(blanks[0], width)
-  expect_fraction(blanks[1], width)
+  expect_root(slots[0], width)
+  expect_fraction(slots[1], width)
   width
 }
 
 fn check_span(line: Str, outline: [Point]) {
-  blanks = read_blanks(line, "$ (squared: $), from $ to $")
-  span = Ruler { from: read_corner(blanks[2], outline), to: read_corner(blanks[3], outline) }
+  slots = read_slots(line, "$ (squared: $), from $ to $")
+  span = Ruler { from: read_corner(slots[2], outline), to: read_corner(slots[3], outline) }
   expect rulers(outline).all(ruler => ruler.along(ruler.to) <= span.along(span.to))
-  expect_root(blanks[0], product_over(span.along(span.to), 1, 1))
-  expect_fraction(blanks[1], product_over(span.along(span.to), 1, 1))
+  expect_root(slots[0], product_over(span.along(span.to), 1, 1))
+  expect_fraction(slots[1], product_over(span.along(span.to), 1, 1))
 }
 
 fn check_rectangle(line: Str, outline: [Point]) {
   is_rounded = line.contains("area ~")
   area = if is_rounded { "$ (exactly $)" } else { "$" }
-  blanks = read_blanks(line, "$ by $, area {area}, on edge $, other sides at $ $ $")
-  edge = read_edge(blanks[blanks.size - 4], outline)
+  slots = read_slots(line, "$ by $, area {area}, on edge $, other sides at $ $ $")
+  edge = read_edge(slots[slots.size - 4], outline)
   [front, top, back] =
-    blanks.last_items(3).map(word => read_corner(word, outline)) else panic("there are three")
+    slots.last_items(3).map(word => read_corner(word, outline)) else panic("there are three")
   for point in outline {
     expect edge.along(back) <= edge.along(point) <= edge.along(front)
     expect edge.above(point) <= edge.above(top)
@@ -150,10 +150,10 @@ fn check_rectangle(line: Str, outline: [Point]) {
     expect order < 0 or (order == 0 and frame.sides().0.compare(other.sides().0) <= 0)
   }
 
-  expect_root(blanks[0], frame.sides().0)
-  expect_root(blanks[1], frame.sides().1)
-  expect_root(blanks[2], frame.area.squared())
-  if is_rounded { expect_fraction(blanks[3], frame.area) }
+  expect_root(slots[0], frame.sides().0)
+  expect_root(slots[1], frame.sides().1)
+  expect_root(slots[2], frame.area.squared())
+  if is_rounded { expect_fraction(slots[3], frame.area) }
 }
 
 // A strip's name, and its width as the job lists it.
@@ -173,25 +173,34 @@ fn check_strip(line: Str, width: Exact, stock: Stock) {
 }
 
 // Returns degrees counterclockwise.
-fn read_turn(text: Str) -> F64 {
+fn read_angle(text: Str) -> F64 {
   if text == "none" { return 0.0 }
-  blanks = read_blanks(text, "$ degrees $")
-  degrees = blanks[0].trim_prefix("~").to_float() else panic("expected a number")
-  expect 0.0 <= degrees <= 90.0 and blanks[1] is "clockwise" | "counterclockwise"
-  if blanks[1] == "clockwise" { -degrees } else { degrees }
+  slots = read_slots(text, "$ degrees $")
+  degrees = slots[0].trim_prefix("~").to_float() else panic("expected a number")
+  expect 0.0 <= degrees <= 90.0 and slots[1] is "clockwise" | "counterclockwise"
+  if slots[1] == "clockwise" { -degrees } else { degrees }
+}
+
+// A turn line as it's printed without --whole-degrees.
+data ExactTurn { angle: Text, edge: Ruler }
+
+fn read_exact_turn(line: Str, outline: [Point]) -> ExactTurn {
+  (angle, some(rest)) = line.cut(',') else panic("expected a comma")
+  edge = read_edge(read_slots(rest, "to lay edge $ along the strip")[0], outline)
+  ExactTurn { angle, edge }
 }
 
 // Lays the part by the named edge, and then by the printed angle. Either way it takes up no more
 // than its width, which is what the strip was chosen for.
 fn check_turn(line: Str, width: Exact, outline: [Point]) {
-  (turn, some(rest)) = line.cut(',') else panic("expected a comma")
-  edge = read_edge(read_blanks(rest, "to lay edge $ along the strip")[0], outline)
+  turn = read_exact_turn(line, outline)
+  edge = turn.edge
   expect edge.frame(outline).height.compare(width) == 0
 
   // A rounded angle may be off by half a thousandth of a degree, and any other only by a float's
   // error.
-  angle = read_turn(turn).to_radians()
-  slack = 1e-12 + if turn.contains("~") { F64(0.0005).to_radians() } else { 0.0 }
+  angle = read_angle(turn.angle).to_radians()
+  slack = 1e-12 + if turn.angle.contains("~") { F64(0.0005).to_radians() } else { 0.0 }
   for point in outline {
     (x, y) = (F64(point.x - edge.from.x), F64(point.y - edge.from.y))
     turned_y = x * angle.sin() + y * angle.cos()
@@ -213,13 +222,12 @@ pub fn check(part: Block, name: Str, outline: [Point], stock: Stock) {
 // Laid by the edge that the turn names, the part is as short as its width allows, and the
 // blank is that length rounded up.
 pub fn check_blank(line: Str, turn_line: Str, outline: [Point]) {
-  (_, some(rest)) = turn_line.cut(',') else panic("expected a comma")
-  laid = read_edge(read_blanks(rest, "to lay edge $ along the strip")[0], outline).frame(outline)
+  laid = read_exact_turn(turn_line, outline).edge.frame(outline)
   for other in rulers(outline).map(ruler => ruler.frame(outline)) {
     expect laid.height.compare(other.height) < 0 or laid.length.compare(other.length) <= 0
   }
 
-  (units, after) = read_blanks(line, "$ long, count 1")[0].cut('.')
+  (units, after) = read_slots(line, "$ long, count 1")[0].cut('.')
   places = after else ""
   expect places.size <= 3 and after != "" and not places.ends_with("0")
   blank = read_decimal("{units}.{places.pad_end(3, '0')}")
@@ -272,46 +280,76 @@ fn tied_whole_turn(laid: Frame, outline: [Point]) -> Text? {
   none
 }
 
-// What a part has to stay in, once the margins are taken off. In an order, `along` is its blank.
-pub data Room { across: F64, along: F64, blank: F64 }
+// Returns the whole degrees counterclockwise that come nearest to making the edge level.
+fn nearest_degree(edge: Ruler) -> F64 {
+  (run, rise) = (F64(edge.to.x - edge.from.x), F64(edge.to.y - edge.from.y))
+  if run == 0.0 { -90.0 } else { -(rise / run).atan().to_degrees().round() }
+}
 
-// A tied edge that needs a whole turn comes first. Otherwise this turns the drawn part by the
-// nearest whole degree. The line has to give that turn if the part then fits the room, with a
-// warning if it's longer than its blank, and has to be the exact line, marked, if it doesn't fit.
-// Floats can't judge an exact fit, so in one either will do, and leeway.tests has those cases.
+// How much of the strip a part takes.
+data Extent { across: F64, along: F64 }
+
+fn extent_when_turned(outline: [Point], degrees: F64) -> Extent {
+  (sine, cosine) = (degrees.to_radians().sin(), degrees.to_radians().cos())
+  var across = 0.0, along = 0.0
+  for ruler in rulers(outline) {
+    (x, y) = (F64(ruler.to.x - ruler.from.x), F64(ruler.to.y - ruler.from.y))
+    across = max(across, (x * sine + y * cosine).abs())
+    along = max(along, (x * cosine - y * sine).abs())
+  }
+
+  Extent { across, along }
+}
+
+// What a part has to stay in. A size that sets no limit, such as a coil's length, is infinite.
+pub data Room {
+  across: F64,  // The strip's width, less its margins.
+  along: F64,   // The bar's length, less its margins.
+  blank: F64,
+  with_order: Bool,  // The run had --order, so the blank is a limit too.
+}
+
+// How far the part sticks out. It's below 0 if there's room to spare.
+fn Room.excess(self, taken: Extent) -> F64 {
+  along = if @with_order { @blank } else { @along }
+  max(taken.across - @across, taken.along - along)
+}
+
+// Floats can't judge an exact fit, so this close to one either answer will do. Those cases are in
+// leeway.tests.
+const near_fit = 1e-9
+
+// A tied edge that needs a whole turn comes first. Otherwise the line has to give the nearest whole
+// degree if the drawn part then fits the room, and has to be the exact line, marked, if it doesn't.
 pub fn check_whole_turn(line: Str, exact_line: Str, outline: [Point], room: Room) {
-  (_, some(rest)) = exact_line.cut(',') else panic("expected a comma")
-  edge = read_edge(read_blanks(rest, "to lay edge $ along the strip")[0], outline)
+  edge = read_exact_turn(exact_line, outline).edge
   if tied_whole_turn(edge.frame(outline), outline) is some(turn) {
     expect line == turn
     return
   }
 
-  (run, rise) = (F64(edge.to.x - edge.from.x), F64(edge.to.y - edge.from.y))
-  degrees = if run == 0.0 { -90.0 } else { -(rise / run).atan().to_degrees().round() }
-
-  (sine, cosine) = (degrees.to_radians().sin(), degrees.to_radians().cos())
-  var width = 0.0, length = 0.0
-  for ruler in rulers(outline) {
-    (x, y) = (F64(ruler.to.x - ruler.from.x), F64(ruler.to.y - ruler.from.y))
-    width = max(width, (x * sine + y * cosine).abs())
-    length = max(length, (x * cosine - y * sine).abs())
-  }
-
-  excess = max(width - room.across, length - room.along)
+  degrees = nearest_degree(edge)
+  taken = extent_when_turned(outline, degrees)
   if line == "{exact_line}; don't round it" {
-    expect excess > -1e-9
+    expect room.excess(taken) > -near_fit
     return
   }
 
-  turn = line.trim_suffix("; longer than its blank, so not for an order")
-  expect excess < 1e-9 and not turn.contains("~")
-  expect read_turn(
-    if turn.starts_with("1 degree ") { turn.replace("degree", "degrees") } else { turn }
-  ) == degrees
-  if turn == line {
-    expect length - room.blank < 1e-9
+  angle = line.trim_suffix("; longer than its blank, so not for an order")
+  expect room.excess(taken) < near_fit and not angle.contains("~")
+  plural = if angle.starts_with("1 degree ") { angle.replace("degree", "degrees") } else { angle }
+  expect read_angle(plural) == degrees
+  check_warning(angle != line, taken, room)
+}
+
+// A rounded turn has a warning just if it makes the part longer than its blank.
+fn check_warning(is_warned: Bool, taken: Extent, room: Room) {
+  if is_warned {
+    expect taken.along - room.blank > -near_fit
+
+    // In an order, or on a bar that has no more room than the blank, the turn stays exact instead.
+    expect not room.with_order and room.along > room.blank
   } else {
-    expect length - room.blank > -1e-9 and room.along > room.blank
+    expect taken.along - room.blank < near_fit
   }
 }

@@ -205,7 +205,8 @@ fn first_number(line: Str) -> F64 {
 }
 
 test "a turn is rounded if, and only if, the drawn part then fits its stock" with scenarios {
-  (order, is_bar) = (each("", "--order "), each(false, true))
+  (with_order, is_bar) = (each(false, true), each(false, true))
+  order = if with_order { "--order " } else { "" }
   var rng = random.new(1), kept = 0
   with_tool(
     () => for _ in 0..100 {
@@ -228,8 +229,12 @@ test "a turn is rounded if, and only if, the drawn part then fits its stock" wit
       exact_turn = replace(edit expected.parts[0].turn, turn)
       expect ran.exit_code == 0 and ran.stdout == expected.text()
 
-      length = if order != "" { blank } else if is_bar { along } else { F64.infinity() }
-      audit.check_whole_turn(turn, exact_turn, outline, audit.Room { across, along: length, blank })
+      audit.check_whole_turn(turn, exact_turn, outline, audit.Room {
+        across,
+        along: if is_bar { along } else { F64.infinity() },
+        blank,
+        with_order,
+      })
 
       is_kept = turn.contains("~")
       expect ran.stderr == if is_kept { "calipers: no rounded turn for 1 part\n" } else { "" }
@@ -302,7 +307,7 @@ fn audit_whole_turns(outlines: [List<Point>], has_strip: Bool) {
   rounded = report_of("--whole-degrees", input).parts
   for at, outline in parts {
     blank = if has_strip { first_number(exact[at].blank_line()) } else { F64.infinity() }
-    room = audit.Room { across: 100.0, along: F64.infinity(), blank }
+    room = audit.Room { across: 100.0, along: F64.infinity(), blank, with_order: false }
     audit.check_whole_turn(rounded[at].turn, exact[at].turn, outline, room)
   }
 }
