@@ -91,7 +91,7 @@ pub fn Rounding.turn(self) -> WholeTurn? {
 
 // Withholds a rounded turn that would break rule 1 of NOTES.md. Only an order gives the part a
 // blank to stay in, but that order may come from another run.
-pub fn whole_turn(
+pub fn choose_turn(
   outline: [Point],
   placement: Placement,
   listed: Job,
@@ -132,26 +132,26 @@ pub fn whole_turn(
     listed.strips[at],
     margin,
   )
-  proof what_is_shorter_fits(outline, rounded, need.blank.value(), placement.blank.value())
+  proof what_is_shorter_fits(outline, rounded, need.length.value(), placement.blank.value())
   spec bar = listed.strips[at].length?.value() else 0
-  proof what_is_shorter_fits(outline, rounded, need.blank.value(), bar - 2 * margin)
-  if need.blank.compare(placement.blank) <= 0 { return :fits(rounded) }
+  proof what_is_shorter_fits(outline, rounded, need.length.value(), bar - 2 * margin)
+  if need.length.compare(placement.blank) <= 0 { return :fits(rounded) }
   if with_order { :withheld } else { :outgrows_blank(rounded) }
 }
 
 // It's never too little, and it's too much by under 10^-38 before the length is rounded up.
 fn need_when_turned(outline: [Point], turn: WholeTurn, margin: Thousandths) -> Need {
   claim result.margin == margin
-  claim fits_along(outline, turn, result.blank.value())
+  claim fits_along(outline, turn, result.length.value())
   claim is_no_wider(outline, turn, result.squared_width.value())
 
   (cosine, sine) = (turn.cosine(), turn.sine())
   width = greatest_extent(outline, sine, cosine)
   length = greatest_extent(outline, cosine, sine.negated())
-  blank = lengths.root_rounded_up(length.squared())
+  rounded_up = lengths.root_rounded_up(length.squared())
   proof width_is_enough(outline, turn, sine, cosine, width.value())
-  proof length_is_enough(outline, turn, cosine, sine.negated(), length.value(), blank.value())
-  Need { squared_width: width.squared(), blank, margin }
+  proof length_is_enough(outline, turn, cosine, sine.negated(), length.value(), rounded_up.value())
+  Need { squared_width: width.squared(), length: rounded_up, margin }
 }
 
 // How far the outline reaches in a direction that's known only within bounds. That's greatest when

@@ -5,7 +5,7 @@ fn rounding(text: Str, with_order: Bool = false) -> Rounding {
   listed = job.parse(text)
   placement = plan.place_all(listed)[0]
   expect placement.strip is not none
-  whole_turn(listed.parts[0].outline, placement, listed, with_order)
+  choose_turn(listed.parts[0].outline, placement, listed, with_order)
 }
 
 fn degrees(text: Str, with_order: Bool = false) -> Int? {

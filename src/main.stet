@@ -50,7 +50,7 @@ fn print_report(listed: Job, placements: [Placement], options: Options) -> Int {
     for at, part in listed.parts {
       if at > 0 { add("\n") }
       rounding = if options.whole_degrees {
-        leeway.whole_turn(part.outline, placements[at], listed, options.order)
+        leeway.choose_turn(part.outline, placements[at], listed, options.order)
       } else {
         none
       }

@@ -20,13 +20,13 @@ pub data Placement {
 pub fn Placement.need(self, margin: Thousandths) -> Need {
   claim result.footprint() == @footprint(margin.value())
 
-  Need { squared_width: @measures.squared_width(), blank: @blank, margin }
+  Need { squared_width: @measures.squared_width(), length: @blank, margin }
 }
 
 pub spec fn Placement.footprint(self, margin: Int) -> Footprint {
   Footprint {
     squared_width: @measures.narrowest.exact_squared_height(),
-    blank: @blank.value(),
+    length: @blank.value(),
     margin,
   }
 }

@@ -11,16 +11,17 @@ pub data Strip {
   length: Thousandths? = none,  // That of one bar. A coil has none.
 }
 
-// What a part asks of a strip. The margin is on all four sides.
-pub data Need { squared_width: Fraction, blank: Thousandths, margin: Thousandths }
+// What a part asks of a strip at some turn. Its length is rounded up, so at the exact turn that's
+// its blank. The margin is on all four sides.
+pub data Need { squared_width: Fraction, length: Thousandths, margin: Thousandths }
 
 // The same, for claims.
-pub spec data Footprint { squared_width: Ratio, blank: Int, margin: Int }
+pub spec data Footprint { squared_width: Ratio, length: Int, margin: Int }
 
 pub spec fn Need.footprint(self) -> Footprint {
   Footprint {
     squared_width: @squared_width.value(),
-    blank: @blank.value(),
+    length: @length.value(),
     margin: @margin.value(),
   }
 }
@@ -38,7 +39,7 @@ pub spec fn Strip.spans(self, squared_width: Ratio, margin: Int) -> Bool {
 
 pub spec fn Strip.admits(self, part: Footprint) -> Bool {
   @spans(part.squared_width, part.margin)
-    and if @length is some(bar) { part.blank + 2 * part.margin <= bar.value() } else { true }
+    and if @length is some(bar) { part.length + 2 * part.margin <= bar.value() } else { true }
 }
 
 pub spec fn Strip.is_no_wider_than(self, other: Strip) -> Bool {
@@ -91,7 +92,7 @@ pub fn Strip.is_wide_enough(self, need: Need) -> Bool {
 }
 
 pub fn Strip.is_too_short(self, need: Need) -> Bool {
-  @length is some(bar) and bar.compare(need.blank.add(need.margin).add(need.margin)) < 0
+  @length is some(bar) and bar.compare(need.length.add(need.margin).add(need.margin)) < 0
 }
 
 pub fn Strip.holds(self, need: Need) -> Bool {
@@ -160,7 +161,7 @@ pub proof fn equal_footprints_get_one_strip(
   for_b: Size?,
 ) {
   require a.squared_width.under > 0, b.squared_width.under > 0
-  require a.squared_width.equals(b.squared_width), a.blank == b.blank, a.margin == b.margin
+  require a.squared_width.equals(b.squared_width), a.length == b.length, a.margin == b.margin
   require is_the_choice(for_a, strips, a), is_the_choice(for_b, strips, b)
   claim for_a == for_b
 

@@ -7,7 +7,7 @@ fn in_tenths(widths: [Tenths]) -> List<Strip> {
 }
 
 fn across(squared_width: Fraction, margin: u64 = 0) -> Need {
-  Need { squared_width, blank: Nat.from_u64(5000), margin: Nat.from_u64(margin) }
+  Need { squared_width, length: Nat.from_u64(5000), margin: Nat.from_u64(margin) }
 }
 
 test "a part that fits with nothing to spare is accepted" {

@@ -118,15 +118,15 @@ proof fn length_is_enough(
   x: Bounds,
   y: Bounds,
   length: Ratio,
-  blank: Int,
+  rounded_up: Int,
 ) {
   require x == turn.cosine(), y == turn.sine().negated()
   require length.under == sines.scale.magnitude.value(), length.under > 0
   require bounds_extent(length.over, outline, x, y),
-    lengths.is_root_rounded_up(blank, length.squared())
-  claim fits_along(outline, turn, blank)
+    lengths.is_root_rounded_up(rounded_up, length.squared())
+  claim fits_along(outline, turn, rounded_up)
 
-  room = lengths.in_units(blank).squared()
+  room = lengths.in_units(rounded_up).squared()
   prove every rotation: Rotation {
     every a in outline {
       every b in outline {
@@ -171,12 +171,12 @@ proof fn what_is_narrower_fits(
   }
 }
 
-proof fn what_is_shorter_fits(outline: [Point], turn: WholeTurn, blank: Int, room: Int) {
-  require fits_along(outline, turn, blank)
-  claim if blank <= room { fits_along(outline, turn, room) }
+proof fn what_is_shorter_fits(outline: [Point], turn: WholeTurn, length: Int, room: Int) {
+  require fits_along(outline, turn, length)
+  claim if length <= room { fits_along(outline, turn, room) }
 
-  if blank <= room {
-    (short, long) = (lengths.in_units(blank).squared(), lengths.in_units(room).squared())
+  if length <= room {
+    (short, long) = (lengths.in_units(length).squared(), lengths.in_units(room).squared())
     prove short.is_at_most(long)
     prove every rotation: Rotation {
       every a in outline {
