@@ -6,7 +6,7 @@ import cli
 import io
 import system
 import ./job { Job, Mistake }
-import ./leeway
+import ./leeway { Rounding }
 import ./order
 import ./plan { Placement }
 import ./report
@@ -43,29 +43,27 @@ fn read_job(file: cli.FileOrDash?) -> Job {
   reader.finish()
 }
 
-// Returns how many parts had their rounded turn withheld.
-fn print_report(listed: Job, placements: [Placement], options: Options) -> Int {
-  var withheld = 0
+// Returns an entry for each part, which is none without --whole-degrees.
+fn round_turns(listed: Job, placements: [Placement], options: Options) -> List<Rounding?> {
+  List.filled_by(placements.size, at => if options.whole_degrees {
+    leeway.choose_turn(listed.parts[at].outline, placements[at], listed, options.order)
+  } else {
+    none
+  })
+}
+
+fn print_report(listed: Job, placements: [Placement], roundings: [Rounding?], with_order: Bool) {
   io.with_stdout(add => {
     for at, part in listed.parts {
       if at > 0 { add("\n") }
-      rounding = if options.whole_degrees {
-        leeway.choose_turn(part.outline, placements[at], listed, options.order)
-      } else {
-        none
-      }
-
-      if rounding is some(:withheld) { withheld += 1 }
-      add(report.describe(part.name, placements[at], listed, rounding))
-      if options.order { add(report.blank_line(placements[at], part.count)) }
+      add(report.describe(part.name, placements[at], listed, roundings[at]))
+      if with_order { add(report.blank_line(placements[at], part.count)) }
     }
 
-    if options.order {
+    if with_order {
       add(report.describe_order(order.for_job(listed, placements), listed))
     }
   })
-
-  withheld
 }
 
 // Prints the message on standard error, with any control characters escaped.
@@ -76,7 +74,7 @@ fn stop(exit: Exit, message: Str) -> u8 {
 fn main() -> u8 {
   // Rule 6 of NOTES.md: nothing is reported until the whole job has been read and placed.
   claim never uses Stdout except [print_report, cli.read, cli.report]  // Those two print the help.
-  claim before print_report(listed, placements, _) {
+  claim before print_report(listed, placements, _, _) {
     read_job returned listed and plan.place_all(listed) returned placements
   }
 
@@ -92,17 +90,19 @@ fn main() -> u8 {
   }
 
   claim if print_report failed _ { result == 3 }
-  claim every print_report(_, placements, _) returned _ {
+  claim every print_report(_, placements, _, _) returned _ {
     result == if placements.all(placement => placement.strip is not none) { 0 } else { 1 }
   }
 
   options = cli.read<Options>("calipers") catch e { return cli.report(e) }
   listed = read_job(options.file) catch e { return stop(:bad_input, "{e}") }
   placements = plan.place_all(listed) catch e { return stop(:bad_input, "{e}") }
-  withheld = print_report(listed, placements, options) catch e {
+  roundings = round_turns(listed, placements, options)
+  print_report(listed, placements, roundings, options.order) catch e {
     return stop(:output_lost, "the output is incomplete: {e}")
   }
 
+  withheld = roundings.count(rounding => rounding is some(:withheld))
   if withheld > 0 {
     Log.line("calipers: no rounded turn for {system.unquoted_line(withheld.with_noun("part"))}")
   }

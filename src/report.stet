@@ -11,7 +11,7 @@ import ./rows { Batch, Cut }
 import ./stock { Strip }
 
 // There's a rounding only with --whole-degrees.
-pub fn describe(name: Str, placement: Placement, listed: Job, rounding: Rounding? = none) -> Text {
+pub fn describe(name: Str, placement: Placement, listed: Job, rounding: Rounding?) -> Text {
   found = placement.measures
   lines = [
     "part {name}",

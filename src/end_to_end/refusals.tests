@@ -142,7 +142,7 @@ test "a forgotten name doesn't turn a bar's length into its width" with scenario
 
 fn answer(input: [u8]) -> List<Text> {
   listed = job.parse(input)
-  plan.place_all(listed).map(placement => report.describe("part", placement, listed))
+  plan.place_all(listed).map(placement => report.describe("part", placement, listed, none))
 }
 
 // Changes one byte of a valid input, or truncates the input there.
