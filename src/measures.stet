@@ -121,19 +121,19 @@ pub fn measure(outline: [Point]) -> Measures? {
 
   wrapped = try Hull.around(outline)
   grips = calipers.roll(wrapped)
-  lowest = narrowest(grips)
+  narrowest = narrowest_of(grips)
   found = Measures {
-    narrowest: lowest,
-    handiest: handiest(grips, lowest),
-    longest: longest(grips),
-    smallest: smallest(grips),
+    narrowest: narrowest,
+    handiest: handiest(grips, narrowest),
+    longest: longest_of(grips),
+    smallest: smallest_of(grips),
   }
 
-  proof lowest_grip_is_narrowest(wrapped.corners, outline, grips, found.narrowest)
-  proof lowest_grip_is_shortest(wrapped.corners, outline, grips, found.narrowest)
-  proof widest_grip_is_longest(wrapped.corners, outline, grips, found.longest)
-  proof least_grip_is_smallest(wrapped.corners, outline, grips, found.smallest)
-  proof least_grip_is_slimmest(wrapped.corners, outline, grips, found.smallest)
+  proof narrowest_at_any_angle(wrapped.corners, outline, grips, found.narrowest)
+  proof shortest_at_any_angle(wrapped.corners, outline, grips, found.narrowest)
+  proof longest_of_any_pair(wrapped.corners, outline, grips, found.longest)
+  proof smallest_at_any_angle(wrapped.corners, outline, grips, found.smallest)
+  proof slimmest_at_any_angle(wrapped.corners, outline, grips, found.smallest)
   found
 }
 
@@ -145,16 +145,16 @@ pub fn squared_sides(grip: Grip) -> (Fraction, Fraction) {
   if height.compare(length) <= 0 { (height, length) } else { (length, height) }
 }
 
-fn narrowest(grips: [Grip]) -> Grip {
-  claim grips.has(result), is_lowest(result, grips)
+fn narrowest_of(grips: [Grip]) -> Grip {
+  claim grips.has(result), is_narrowest_among(result, grips)
 
   var best = grips[0]
   for at, grip in grips {
-    invariant grips.has(best), is_lowest(best, grips[..at])
+    invariant grips.has(best), is_narrowest_among(best, grips[..at])
 
-    proof lower_of_two(best, grip, grips[..at])
+    proof narrower_of_two(best, grip, grips[..at])
     prove grips[..at + 1] == grips[..at] + [grip]
-    if is_lower(grip, best) { best = grip }
+    if is_narrower(grip, best) { best = grip }
   }
 
   best
@@ -162,34 +162,34 @@ fn narrowest(grips: [Grip]) -> Grip {
 
 // Edges that give one width may give different lengths. If the order of the edges broke that tie,
 // mirroring a part would change how much stock it takes.
-fn is_lower(grip: Grip, other: Grip) -> Bool {
-  claim if result { is_no_higher(grip, other) } else { is_no_higher(other, grip) }
+fn is_narrower(grip: Grip, other: Grip) -> Bool {
+  claim if result { is_no_wider(grip, other) } else { is_no_wider(other, grip) }
 
   order = grip.squared_height().compare(other.squared_height())
   order < 0 or (order == 0 and grip.squared_length().compare(other.squared_length()) < 0)
 }
 
-// No grip is lower than `lowest`, so one that's no higher ties with it, in height and in length.
-fn handiest(grips: [Grip], lowest: Grip) -> Grip {
-  claim result == lowest
+// No grip is narrower than this one, so one that's no wider ties with it, in width and in length.
+fn handiest(grips: [Grip], narrowest: Grip) -> Grip {
+  claim result == narrowest
     or (grips.has(result)
-      and is_no_higher(result, lowest)
+      and is_no_wider(result, narrowest)
       and turns.leveling(result.edge()).is_whole())
 
   for grip in grips {
-    if turns.leveling(grip.edge()).is_whole() and not is_lower(lowest, grip) { return grip }
+    if turns.leveling(grip.edge()).is_whole() and not is_narrower(narrowest, grip) { return grip }
   }
 
-  lowest
+  narrowest
 }
 
 // One end of the longest span starts an edge, and the other is the top of that edge's grip.
-fn longest(grips: [Grip]) -> Span {
-  claim is_across_a_grip(result, grips), spans_most(result, grips)
+fn longest_of(grips: [Grip]) -> Span {
+  claim is_across_a_grip(result, grips), is_longest_among(result, grips)
 
   var best = Span { from: grips[0].from, to: grips[0].top }
   for at, grip in grips {
-    invariant is_across_a_grip(best, grips), spans_most(best, grips[..at])
+    invariant is_across_a_grip(best, grips), is_longest_among(best, grips[..at])
 
     across = Span { from: grip.from, to: grip.top }
     if across.squared() > best.squared() { best = across }
@@ -198,14 +198,14 @@ fn longest(grips: [Grip]) -> Span {
   best
 }
 
-fn smallest(grips: [Grip]) -> Grip {
-  claim grips.has(result), has_least_area(result, grips)
+fn smallest_of(grips: [Grip]) -> Grip {
+  claim grips.has(result), is_smallest_among(result, grips)
 
   var best = grips[0]
   for at, grip in grips {
-    invariant grips.has(best), has_least_area(best, grips[..at])
+    invariant grips.has(best), is_smallest_among(best, grips[..at])
 
-    proof lesser_of_two(best, grip, grips[..at])
+    proof smaller_of_two(best, grip, grips[..at])
     prove grips[..at + 1] == grips[..at] + [grip]
     if is_smaller(grip, best) { best = grip }
   }

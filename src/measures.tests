@@ -2,16 +2,26 @@ import ./geometry { max_coordinate }
 import ./model
 import ./samples { Sketch, drawn, points }
 
-fn values(found: Measures) -> List<Fraction> {
-  (short, long) = squared_sides(found.smallest)
-  [
-    found.squared_width(),
-    found.longest.squared_length(),
-    found.smallest.area(),
-    short,
-    long,
-    found.narrowest.squared_length(),
-  ]
+// All but the area are squared.
+data Values {
+  width: Fraction,
+  length: Fraction,  // Along the strip.
+  span: Fraction,
+  area: Fraction,
+  short_side: Fraction,
+  long_side: Fraction,
+}
+
+fn values(found: Measures) -> Values {
+  (short_side, long_side) = squared_sides(found.smallest)
+  Values {
+    width: found.squared_width(),
+    length: found.narrowest.squared_length(),
+    span: found.longest.squared_length(),
+    area: found.smallest.area(),
+    short_side,
+    long_side,
+  }
 }
 
 fn equals(found: Fraction, expected: model.Ratio) -> Bool {
@@ -25,11 +35,11 @@ fn expect_as_model(sketch: Sketch) {
   }
 
   found = values(measure(drawn(sketch)) else panic("the model found an area"))
-  expect equals(found[0], expected.width)
-  expect equals(found[1], expected.span)
-  expect equals(found[2], expected.area)
-  expect equals(found[3], expected.short_side)
-  expect equals(found[5], expected.length)
+  expect equals(found.width, expected.width)
+  expect equals(found.span, expected.span)
+  expect equals(found.area, expected.area)
+  expect equals(found.short_side, expected.short_side)
+  expect equals(found.length, expected.length)
 }
 
 test "the measures match the model" (sketch: Sketch) { expect_as_model(sketch) }
@@ -61,8 +71,14 @@ fn expect_unchanged(outline: [Point], move: Move) {
     return
   }
 
+  before = values(original)
   after = values(moved else panic("moving an outline keeps its area"))
-  for at, before in values(original) { expect before.compare(after[at]) == 0 }
+  expect before.width.compare(after.width) == 0
+  expect before.length.compare(after.length) == 0
+  expect before.span.compare(after.span) == 0
+  expect before.area.compare(after.area) == 0
+  expect before.short_side.compare(after.short_side) == 0
+  expect before.long_side.compare(after.long_side) == 0
 }
 
 test "shifting or mirroring changes no measure" (sketch: Sketch, move: Move) {

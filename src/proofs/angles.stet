@@ -4,7 +4,7 @@
 import ../geometry { Point }
 import ../hull { wraps }
 import ../plane { Arrow, Ratio, area_along, cross, dot, extent, square, squared_width_across }
-import ./opposites { gap, is_normal, overlap, same_contacts, turned_right }
+import ./opposites { contact_arrow, is_normal, overlap, same_contacts, turned_right }
 import ./sectors { Sector, edge_at }
 
 // The geometric mean of two numbers is at most their average.
@@ -176,7 +176,7 @@ pub proof fn least_width_is_at_an_edge(
     half_turn_keeps_width(outline, edge_at(corners, at))
   }
 
-  (sector, across) = (same_contacts(corners, direction), gap(corners, direction))
+  (sector, across) = (same_contacts(corners, direction), contact_arrow(corners, direction))
   opposites.contacts_change_at_edges(corners, outline, direction)
   opposites.extent_is_linear(corners, outline, direction, sector.first)
   opposites.extent_is_linear(corners, outline, direction, sector.last)
@@ -218,11 +218,14 @@ proof fn area_is_a_product(corners: [Point], outline: [Point], direction: Arrow,
   require wraps(corners, outline),
     direction.is_direction(),
     same_four_contacts(corners, direction).covers(other)
-  claim area_along(outline, other)
-    == product_at(gap(corners, direction), gap(corners, direction.left()).right(), other)
-  claim extent(outline, other) == dot(other, gap(corners, direction))
-  claim dot(other, gap(corners, direction)) >= 0,
-    dot(other, gap(corners, direction.left()).right()) >= 0
+  claim area_along(outline, other) == product_at(
+    contact_arrow(corners, direction),
+    contact_arrow(corners, direction.left()).right(),
+    other,
+  )
+  claim extent(outline, other) == dot(other, contact_arrow(corners, direction))
+  claim dot(other, contact_arrow(corners, direction)) >= 0,
+    dot(other, contact_arrow(corners, direction.left()).right()) >= 0
 
   (ahead, sideways) = (same_contacts(corners, direction), same_contacts(corners, direction.left()))
   opposites.contacts_change_at_edges(corners, outline, direction)
@@ -264,7 +267,13 @@ pub proof fn least_area_is_at_an_edge(
   area_is_a_product(corners, outline, direction, direction)
   area_is_a_product(corners, outline, direction, sector.first)
   area_is_a_product(corners, outline, direction, sector.last)
-  no_dip(floor, gap(corners, direction), gap(corners, direction.left()).right(), sector, direction)
+  no_dip(
+    floor,
+    contact_arrow(corners, direction),
+    contact_arrow(corners, direction.left()).right(),
+    sector,
+    direction,
+  )
 }
 
 proof fn parallel_products_are_equal(p: Arrow, q: Arrow, u: Arrow, v: Arrow) {
@@ -288,7 +297,8 @@ proof fn parallel_measures_are_equal(
   claim area_along(outline, direction).equals(area_along(outline, other))
   claim squared_width_across(outline, direction).equals(squared_width_across(outline, other))
 
-  (across, aside) = (gap(corners, direction), gap(corners, direction.left()).right())
+  (across, aside) =
+    (contact_arrow(corners, direction), contact_arrow(corners, direction.left()).right())
   four_contacts_change_at_edges(corners, outline, direction)
   area_is_a_product(corners, outline, direction, direction)
   area_is_a_product(corners, outline, direction, other)

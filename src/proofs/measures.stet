@@ -1,44 +1,46 @@
-// The best of the grips is the best at any angle.
+// The best of the grips is the best at any angle. The code finds a grip that `is_narrowest_among`
+// those on the hull's edges, and a lemma shows that it `is_narrowest` of all directions, even those
+// that follow no edge. The same goes for the smallest rectangle and the longest span.
 part of measures
 
-// Orders grips by their heights, and then by their lengths.
-spec fn is_no_higher(grip: Grip, other: Grip) -> Bool {
+// Orders grips by their heights, which are the part's widths, and then by their lengths.
+spec fn is_no_wider(grip: Grip, other: Grip) -> Bool {
   grip.exact_squared_height().is_at_most(other.exact_squared_height())
     and (not other.exact_squared_height().is_at_most(grip.exact_squared_height())
       or grip.exact_squared_length().is_at_most(other.exact_squared_length()))
 }
 
-spec fn is_lowest(best: Grip, grips: [Grip]) -> Bool {
-  every grip in grips { is_no_higher(best, grip) }
+spec fn is_narrowest_among(best: Grip, grips: [Grip]) -> Bool {
+  every grip in grips { is_no_wider(best, grip) }
 }
 
 proof fn edge_has_a_length(grip: Grip) { claim plane.dot(grip.heading(), grip.heading()) > 0 }
 
-proof fn heights_are_ordered(a: Grip, b: Grip, c: Grip) {
-  require is_no_higher(a, b), is_no_higher(b, c)
-  claim is_no_higher(a, c)
+proof fn widths_are_ordered(a: Grip, b: Grip, c: Grip) {
+  require is_no_wider(a, b), is_no_wider(b, c)
+  claim is_no_wider(a, c)
 
   edge_has_a_length(a)
-  (low, middle, high) =
+  (narrow, middle, wide) =
     (a.exact_squared_height(), b.exact_squared_height(), c.exact_squared_height())
-  plane.ratios_are_ordered(low, middle, high)
+  plane.ratios_are_ordered(narrow, middle, wide)
 }
 
-proof fn lower_of_two(best: Grip, next: Grip, grips: [Grip]) {
-  require is_lowest(best, grips)
-  claim if is_no_higher(best, next) { is_lowest(best, grips + [next]) }
-  claim if is_no_higher(next, best) { is_lowest(next, grips + [next]) }
+proof fn narrower_of_two(best: Grip, next: Grip, grips: [Grip]) {
+  require is_narrowest_among(best, grips)
+  claim if is_no_wider(best, next) { is_narrowest_among(best, grips + [next]) }
+  claim if is_no_wider(next, best) { is_narrowest_among(next, grips + [next]) }
 
-  if is_no_higher(next, best) {
-    prove every grip in grips { is_no_higher(next, grip) } by {
-      heights_are_ordered(next, best, grip)
+  if is_no_wider(next, best) {
+    prove every grip in grips { is_no_wider(next, grip) } by {
+      widths_are_ordered(next, best, grip)
     }
   }
 }
 
-proof fn lowest_grip_is_narrowest(corners: [Point], outline: [Point], grips: [Grip], best: Grip) {
+proof fn narrowest_at_any_angle(corners: [Point], outline: [Point], grips: [Grip], best: Grip) {
   require hull.wraps(corners, outline), calipers.grips_each_edge(grips, corners, outline)
-  require grips.has(best), is_lowest(best, grips)
+  require grips.has(best), is_narrowest_among(best, grips)
   claim is_narrowest(best, outline)
 
   floor = best.exact_squared_height()
@@ -56,8 +58,8 @@ proof fn lowest_grip_is_narrowest(corners: [Point], outline: [Point], grips: [Gr
   }
 }
 
-proof fn higher_grip_is_no_shorter(best: Grip, grip: Grip, outline: [Point]) {
-  require grip.is_closed_on(outline), is_no_higher(best, grip)
+proof fn wider_grip_is_no_shorter(best: Grip, grip: Grip, outline: [Point]) {
+  require grip.is_closed_on(outline), is_no_wider(best, grip)
 
   spec width = best.exact_squared_height()
   spec length = best.exact_squared_length()
@@ -70,9 +72,9 @@ proof fn higher_grip_is_no_shorter(best: Grip, grip: Grip, outline: [Point]) {
   angles.half_turn_keeps_width(outline, grip.heading().left())
 }
 
-proof fn lowest_grip_is_shortest(corners: [Point], outline: [Point], grips: [Grip], best: Grip) {
+proof fn shortest_at_any_angle(corners: [Point], outline: [Point], grips: [Grip], best: Grip) {
   require hull.wraps(corners, outline), calipers.grips_each_edge(grips, corners, outline)
-  require grips.has(best), is_lowest(best, grips)
+  require grips.has(best), is_narrowest_among(best, grips)
   claim is_shortest(best, outline)
 
   (width, length) = (best.exact_squared_height(), best.exact_squared_length())
@@ -86,7 +88,7 @@ proof fn lowest_grip_is_shortest(corners: [Point], outline: [Point], grips: [Gri
       and angles.is_no_shorter(outline, width, length, sectors.edge_at(corners, at).left())
       and angles.is_no_shorter(outline, width, length, sectors.edge_at(corners, at).right())
   } by {
-    higher_grip_is_no_shorter(best, grips[at], outline)
+    wider_grip_is_no_shorter(best, grips[at], outline)
   }
 
   prove every direction: Arrow {
@@ -115,14 +117,14 @@ proof fn rectangles_are_ordered(a: Grip, b: Grip, c: Grip) {
 }
 
 // Of the grips that have it, this one also has the shortest side.
-spec fn has_least_area(best: Grip, grips: [Grip]) -> Bool {
+spec fn is_smallest_among(best: Grip, grips: [Grip]) -> Bool {
   every grip in grips { is_no_larger(best, grip) }
 }
 
-proof fn lesser_of_two(best: Grip, next: Grip, grips: [Grip]) {
-  require has_least_area(best, grips)
-  claim if is_no_larger(best, next) { has_least_area(best, grips + [next]) }
-  claim if is_no_larger(next, best) { has_least_area(next, grips + [next]) }
+proof fn smaller_of_two(best: Grip, next: Grip, grips: [Grip]) {
+  require is_smallest_among(best, grips)
+  claim if is_no_larger(best, next) { is_smallest_among(best, grips + [next]) }
+  claim if is_no_larger(next, best) { is_smallest_among(next, grips + [next]) }
 
   if is_no_larger(next, best) {
     prove every grip in grips { is_no_larger(next, grip) } by {
@@ -131,9 +133,9 @@ proof fn lesser_of_two(best: Grip, next: Grip, grips: [Grip]) {
   }
 }
 
-proof fn least_grip_is_smallest(corners: [Point], outline: [Point], grips: [Grip], best: Grip) {
+proof fn smallest_at_any_angle(corners: [Point], outline: [Point], grips: [Grip], best: Grip) {
   require hull.wraps(corners, outline), calipers.grips_each_edge(grips, corners, outline)
-  require grips.has(best), has_least_area(best, grips)
+  require grips.has(best), is_smallest_among(best, grips)
   claim is_smallest(best, outline)
 
   floor = best.exact_area()
@@ -197,9 +199,9 @@ proof fn larger_grip_is_no_slimmer(best: Grip, grip: Grip, outline: [Point]) {
   }
 }
 
-proof fn least_grip_is_slimmest(corners: [Point], outline: [Point], grips: [Grip], best: Grip) {
+proof fn slimmest_at_any_angle(corners: [Point], outline: [Point], grips: [Grip], best: Grip) {
   require hull.wraps(corners, outline), calipers.grips_each_edge(grips, corners, outline)
-  require grips.has(best), has_least_area(best, grips)
+  require grips.has(best), is_smallest_among(best, grips)
   claim is_slimmest(best, outline)
 
   (floor, side) = (best.exact_area(), best.exact_short_side())
@@ -223,7 +225,7 @@ proof fn least_grip_is_slimmest(corners: [Point], outline: [Point], grips: [Grip
   }
 }
 
-spec fn spans_most(best: Span, grips: [Grip]) -> Bool {
+spec fn is_longest_among(best: Span, grips: [Grip]) -> Bool {
   every grip in grips {
     squared_distance(grip.from, grip.top) <= squared_distance(best.from, best.to)
   }
@@ -233,9 +235,9 @@ spec fn is_across_a_grip(best: Span, grips: [Grip]) -> Bool {
   any grip in grips { best.from == grip.from and best.to == grip.top }
 }
 
-proof fn widest_grip_is_longest(corners: [Point], outline: [Point], grips: [Grip], best: Span) {
+proof fn longest_of_any_pair(corners: [Point], outline: [Point], grips: [Grip], best: Span) {
   require hull.wraps(corners, outline), calipers.grips_each_edge(grips, corners, outline)
-  require is_across_a_grip(best, grips), spans_most(best, grips)
+  require is_across_a_grip(best, grips), is_longest_among(best, grips)
   claim is_longest(best, outline)
 
   prove every a in outline {

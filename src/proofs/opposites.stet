@@ -102,7 +102,7 @@ pub spec fn same_contacts(corners: [Point], direction: Arrow) -> Sector {
 }
 
 // The arrow from one of those corners to the other.
-pub spec fn gap(corners: [Point], direction: Arrow) -> Arrow {
+pub spec fn contact_arrow(corners: [Point], direction: Arrow) -> Arrow {
   opaque
   if corners.size == 0 { return Arrow { x: 0, y: 0 } }
   arrow(corners[leader(corners, direction.opposite())], corners[leader(corners, direction)])
@@ -129,7 +129,8 @@ pub proof fn extent_is_linear(corners: [Point], outline: [Point], direction: Arr
   require wraps(corners, outline),
     direction.is_direction(),
     same_contacts(corners, direction).covers(other)
-  claim extent(outline, other) == dot(other, gap(corners, direction)), extent(outline, other) >= 0
+  claim extent(outline, other) == dot(other, contact_arrow(corners, direction)),
+    extent(outline, other) >= 0
 
   (near, far) = (leader(corners, direction.opposite()), leader(corners, direction))
   (ahead, behind) = (sector_at(corners, far), turned_back(sector_at(corners, near)))

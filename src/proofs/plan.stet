@@ -59,17 +59,17 @@ proof fn tied_grip_is_safe(
   strips: [Strip],
   margin: Int,
 ) {
-  spec lowest = placement.measures.narrowest
+  spec narrowest = placement.measures.narrowest
 
-  require lowest.is_closed_on(outline), is_tied(grip, lowest, outline)
-  require is_root_rounded_up(placement.blank.value(), lowest.exact_squared_length())
+  require narrowest.is_closed_on(outline), is_tied(grip, narrowest, outline)
+  require is_root_rounded_up(placement.blank.value(), narrowest.exact_squared_length())
   require is_the_choice(placement.strip, strips, placement.footprint(margin))
 
   claim placement.is_safe(grip, outline, strips, margin)
 
   calipers.height_is_the_width(grip, outline)
   room = lengths.in_units(placement.blank.value()).squared()
-  plane.ratios_are_ordered(grip.exact_squared_length(), lowest.exact_squared_length(), room)
+  plane.ratios_are_ordered(grip.exact_squared_length(), narrowest.exact_squared_length(), room)
   prove every point in outline { lies_along(point, grip, placement.blank.value()) } by {
     point_is_behind_the_front(grip, outline, placement.blank.value(), point)
   }
@@ -79,7 +79,7 @@ proof fn tied_grip_is_safe(
       strips[at],
       margin,
       grip.exact_squared_height(),
-      lowest.exact_squared_height(),
+      narrowest.exact_squared_height(),
     )
     prove every point in outline { lies_within(point, grip, strips[at], margin) } by {
       point_is_below_the_top(grip, outline, strips[at], margin, point)
