@@ -1,10 +1,12 @@
 // Decides whether a part has the leeway to be laid by its rounded turn. Its strip and its blank
 // were chosen for the exact one, and at any other it may be wider or longer.
 import big { Integer }
+import ./calipers { Grip }
 import ./fraction { Fraction }
 import ./geometry { Point }
 import ./job { Job }
 import ./lengths { Thousandths }
+import ./measures { Measures }
 import ./plan { Placement }
 import ./plane { Arrow, Ratio, square }
 import ./proofs/angles
@@ -97,7 +99,7 @@ pub fn choose_turn(
   listed: Job,
   with_order: Bool,
 ) -> Rounding {
-  spec exact_turn = turns.leveling(placement.measures.handiest.edge())
+  spec exact_turn = turns.leveling(grip_to_level(placement.measures).edge())
   spec margin = listed.margin.value()
   claim if placement.strip is none or exact_turn.is_whole() { result is :fits(_) }
   claim if result.turn() is some(turn) { turn == exact_turn.rounded() }
@@ -116,7 +118,7 @@ pub fn choose_turn(
       and (result is :outgrows_blank(_) or fits_along(outline, turn, placement.blank.value()))
   }
 
-  exact = turns.leveling(placement.measures.handiest.edge())
+  exact = turns.leveling(grip_to_level(placement.measures).edge())
   rounded = exact.rounded()
   at = placement.strip else return :fits(rounded)
   if exact.is_whole() { return :fits(rounded) }
@@ -137,6 +139,15 @@ pub fn choose_turn(
   proof what_is_shorter_fits(outline, rounded, need.length.value(), bar - 2 * margin)
   if need.length.compare(placement.blank) <= 0 { return :fits(rounded) }
   if with_order { :withheld } else { :outgrows_blank(rounded) }
+}
+
+// Returns the first tie whose edge needs a turn of none, 45 or 90, since that needs no rounding.
+// Otherwise it's the grip that the report names.
+fn grip_to_level(found: Measures) -> Grip {
+  claim result == found.narrowest
+    or (found.ties.has(result) and turns.leveling(result.edge()).is_whole())
+
+  found.ties.first_where(tie => turns.leveling(tie.edge()).is_whole()) else found.narrowest
 }
 
 // It's never too little, and it's too much by under 10^-38 before the length is rounded up.

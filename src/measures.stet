@@ -1,4 +1,5 @@
-// Picks a part's three measures from the grips on its hull.
+// Picks a part's three measures from the grips on its hull: its width, with each edge that gives
+// it, its span and its rectangle.
 import ./calipers { Grip }
 import ./fraction { Fraction }
 import ./geometry { Point }
@@ -7,7 +8,6 @@ import ./plane { Arrow, Ratio, area_along, is_flat, squared_distance, squared_wi
 import ./proofs/angles
 import ./proofs/sectors
 import ./proofs/span
-import ./turns
 
 part proofs/measures
 
@@ -26,8 +26,8 @@ fn Span.squared(self) -> i128 {
 }
 
 pub data Measures {
-  narrowest: Grip,  // Its height is the part's width, and its length lies along the strip.
-  handiest: Grip,   // The same, unless one that ties with it needs a turn of none, 45 or 90.
+  narrowest: Grip,   // Its height is the part's width, and its length lies along the strip.
+  ties: List<Grip>,  // All that give that width and length, in the order of the hull's edges.
   longest: Span,
   smallest: Grip,  // Its jaws are the sides of the rectangle of least area.
 }
@@ -63,6 +63,10 @@ pub spec fn is_tied(grip: Grip, other: Grip, outline: [Point]) -> Bool {
     and grip.exact_squared_length().equals(other.exact_squared_length())
 }
 
+pub spec fn are_tied(grips: [Grip], other: Grip, outline: [Point]) -> Bool {
+  every grip in grips { is_tied(grip, other, outline) }
+}
+
 // The span joins two of the outline's points, and no two are farther apart.
 pub spec fn is_longest(best: Span, outline: [Point]) -> Bool {
   outline.has(best.from) and outline.has(best.to) and every a in outline {
@@ -96,7 +100,7 @@ pub spec fn is_slimmest(grip: Grip, outline: [Point]) -> Bool {
 pub spec fn Measures.are_true_of(self, outline: [Point]) -> Bool {
   is_narrowest(@narrowest, outline)
     and is_shortest(@narrowest, outline)
-    and is_tied(@handiest, @narrowest, outline)
+    and are_tied(@ties, @narrowest, outline)
     and is_longest(@longest, outline)
     and is_smallest(@smallest, outline)
     and is_slimmest(@smallest, outline)
@@ -110,24 +114,15 @@ pub fn measure(outline: [Point]) -> Measures? {
   claim (result is none) == is_flat(outline)
   claim if result is some(found) { is_narrowest(found.narrowest, outline) }
   claim if result is some(found) { is_shortest(found.narrowest, outline) }
-  claim if result is some(found) { is_tied(found.handiest, found.narrowest, outline) }
-  claim if result is some(found) {
-    found.handiest == found.narrowest or turns.leveling(found.handiest.edge()).is_whole()
-  }
-
+  claim if result is some(found) { are_tied(found.ties, found.narrowest, outline) }
   claim if result is some(found) { is_longest(found.longest, outline) }
   claim if result is some(found) { is_smallest(found.smallest, outline) }
   claim if result is some(found) { is_slimmest(found.smallest, outline) }
 
   wrapped = try Hull.around(outline)
   grips = calipers.roll(wrapped)
-  narrowest = narrowest_of(grips)
-  found = Measures {
-    narrowest: narrowest,
-    handiest: handiest(grips, narrowest),
-    longest: longest_of(grips),
-    smallest: smallest_of(grips),
-  }
+  (narrowest, ties) = narrowest_of(grips)
+  found = Measures { narrowest, ties, longest: longest_of(grips), smallest: smallest_of(grips) }
 
   proof narrowest_at_any_angle(wrapped.corners, outline, grips, found.narrowest)
   proof shortest_at_any_angle(wrapped.corners, outline, grips, found.narrowest)
@@ -145,42 +140,40 @@ pub fn squared_sides(grip: Grip) -> (Fraction, Fraction) {
   if height.compare(length) <= 0 { (height, length) } else { (length, height) }
 }
 
-fn narrowest_of(grips: [Grip]) -> Grip {
-  claim grips.has(result), is_narrowest_among(result, grips)
+// Returns the first of the narrowest grips, and a list of them all.
+fn narrowest_of(grips: [Grip]) -> (Grip, List<Grip>) {
+  claim grips.has(result.0), is_narrowest_among(result.0, grips)
+  claim every tie in result.1 { grips.has(tie) and is_no_wider(tie, result.0) }
 
-  var best = grips[0]
-  for at, grip in grips {
+  var best = grips[0], ties: List<Grip> = [best]
+  for at in 1..grips.size {
     invariant grips.has(best), is_narrowest_among(best, grips[..at])
+    invariant ties.size <= at
+    invariant every tie in ties { grips.has(tie) and is_no_wider(tie, best) }
 
+    grip = grips[at]
     proof narrower_of_two(best, grip, grips[..at])
     prove grips[..at + 1] == grips[..at] + [grip]
-    if is_narrower(grip, best) { best = grip }
+    order = compare_widths(grip, best)
+    if order < 0 {
+      best = grip
+      ties.clear()
+    }
+
+    if order <= 0 { ties.push(grip) }
   }
 
-  best
+  (best, ties)
 }
 
-// Edges that give one width may give different lengths. If the order of the edges broke that tie,
-// mirroring a part would change how much stock it takes.
-fn is_narrower(grip: Grip, other: Grip) -> Bool {
-  claim if result { is_no_wider(grip, other) } else { is_no_wider(other, grip) }
+// Returns -1, 0 or 1. Edges that give one width may give different lengths, and then the shorter
+// comes first. If the order of the edges broke that tie, mirroring a part would change how much
+// stock it takes.
+fn compare_widths(grip: Grip, other: Grip) -> Int {
+  claim (result <= 0) == is_no_wider(grip, other), (result >= 0) == is_no_wider(other, grip)
 
   order = grip.squared_height().compare(other.squared_height())
-  order < 0 or (order == 0 and grip.squared_length().compare(other.squared_length()) < 0)
-}
-
-// No grip is narrower than this one, so one that's no wider ties with it, in width and in length.
-fn handiest(grips: [Grip], narrowest: Grip) -> Grip {
-  claim result == narrowest
-    or (grips.has(result)
-      and is_no_wider(result, narrowest)
-      and turns.leveling(result.edge()).is_whole())
-
-  for grip in grips {
-    if turns.leveling(grip.edge()).is_whole() and not is_narrower(narrowest, grip) { return grip }
-  }
-
-  narrowest
+  if order != 0 { order } else { grip.squared_length().compare(other.squared_length()) }
 }
 
 // One end of the longest span starts an edge, and the other is the top of that edge's grip.

@@ -91,7 +91,7 @@ pub spec fn Placement.follows_the_rules(
   margin: Int,
 ) -> Bool {
   @is_safe(@measures.narrowest, outline, strips, margin)
-    and @is_safe(@measures.handiest, outline, strips, margin)
+    and every tie in @measures.ties { @is_safe(tie, outline, strips, margin) }
     and @wastes_nothing(outline, strips, margin)
     and @measures.are_true_of(outline)
     and is_root_rounded_up(@blank.value(), @measures.narrowest.exact_squared_length())
@@ -111,8 +111,12 @@ fn place(outline: [Point], strips: [Strip], margin: Thousandths) -> Placement? {
   placement.strip = stock.choose(strips, placement.need(margin))
 
   // The strip and the blank are chosen for the narrowest grip, and serve any that ties with it.
-  proof tied_grip_is_safe(placement, found.narrowest, outline, strips, margin.value())
-  proof tied_grip_is_safe(placement, found.handiest, outline, strips, margin.value())
+  spec measured = placement.measures
+  proof tied_grip_is_safe(placement, measured.narrowest, outline, strips, margin.value())
+  prove every tie in measured.ties { placement.is_safe(tie, outline, strips, margin.value()) } by {
+    tied_grip_is_safe(placement, tie, outline, strips, margin.value())
+  }
+
   proof narrowest_grip_decides(placement, outline, strips, margin.value())
   placement
 }
