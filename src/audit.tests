@@ -316,7 +316,7 @@ fn Room.excess(self, taken: Extent) -> F64 {
 }
 
 // Floats can't judge an exact fit, so this close to one either answer will do. Those cases are in
-// leeway.tests.
+// whole_degrees.tests.
 const near_fit = 1e-9
 
 // A tied edge that needs a whole turn comes first. Otherwise the line has to give the nearest whole

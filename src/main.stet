@@ -6,7 +6,7 @@ import cli
 import io
 import system
 import ./job { Job, Mistake }
-import ./leeway { Rounding }
+import ./whole_degrees { Rounding }
 import ./order
 import ./plan { Placement }
 import ./report
@@ -46,7 +46,7 @@ fn read_job(file: cli.FileOrDash?) -> Job {
 // Returns an entry for each part, which is none without --whole-degrees.
 fn round_turns(listed: Job, placements: [Placement], options: Options) -> List<Rounding?> {
   List.filled_by(placements.size, at => if options.whole_degrees {
-    leeway.choose_turn(listed.parts[at].outline, placements[at], listed, options.order)
+    whole_degrees.choose_turn(listed.parts[at].outline, placements[at], listed, options.order)
   } else {
     none
   })

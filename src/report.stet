@@ -3,7 +3,7 @@ import ./calipers { Grip }
 import ./figures
 import ./fraction { Fraction }
 import ./job { Count, Job }
-import ./leeway { Rounding }
+import ./whole_degrees { Rounding }
 import ./measures { Span, squared_sides }
 import ./order { Order }
 import ./plan { Placement }

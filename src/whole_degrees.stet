@@ -1,5 +1,10 @@
-// Decides whether a part has the leeway to be laid by its rounded turn. Its strip and its blank
-// were chosen for the exact one, and at any other it may be wider or longer.
+// Chooses a part's turn for --whole-degrees. `choose_turn` takes the first three steps:
+//
+// 1. `grip_to_level` picks the edge that's laid along the strip.
+// 2. turns.stet gives the turn that makes that edge level, and rounds it.
+// 3. `need_when_turned` measures the part at the rounded turn. Its strip and its blank were chosen
+//    for the exact one, and at any other it may be wider or longer.
+// 4. `report.turn` prints the Rounding that comes of this.
 import big { Integer }
 import ./calipers { Grip }
 import ./fraction { Fraction }
@@ -14,7 +19,7 @@ import ./sines { Bounds }
 import ./stock { Need, Strip }
 import ./turns { WholeTurn }
 
-part proofs/leeway
+part proofs/whole_degrees
 
 // A cosine and a sine, each as a fraction of the sines' scale times `parts`.
 spec data Rotation { cosine: Int, sine: Int, parts: Int }

@@ -1,5 +1,5 @@
 // A part that fits at each corner of the bounds on a turn fits everywhere inside them.
-part of leeway
+part of whole_degrees
 
 spec fn is_no_wider(outline: [Point], turn: WholeTurn, squared_width: Ratio) -> Bool {
   every rotation: Rotation {
