@@ -1,15 +1,6 @@
-// Reads a job, which has lines such as these, in any order:
-//
-//     strip narrow 12.7
-//     strip bar 25 3000
-//     margin 1.5
-//     gap 2
-//     count wedge 7
-//     part wedge 0,0 40,0 0,30  # A comment.
+// What a shop asks for: its strips and parts, and the room to leave around them.
 import big { Nat }
-import unicode
-import ./fraction { Fraction }
-import ./geometry { Coordinate, Point }
+import ./geometry { Point }
 import ./lengths { Thousandths }
 import ./stock { Strip }
 
@@ -22,241 +13,3 @@ pub data Job {
   margin: Thousandths = Nat.zero(),
   gap: Thousandths = Nat.zero(),
 }
-
-pub type Problem =
-  | not_utf8
-  | foreign_space(Char)
-  | break_in_comment
-  | unknown_keyword(Text)
-  | incomplete_strip
-  | incomplete_part
-  | incomplete_margin
-  | incomplete_gap
-  | incomplete_count
-  | repeated_margin
-  | repeated_gap
-  | repeated_count(Text)
-  | missing_name(Text)
-  | numbered_coil(Text)
-  | unprintable_name
-  | repeated_name(Text)
-  | bad_width(Text)
-  | bad_length(Text)
-  | bad_spacing(Text)
-  | bad_corner(Text)
-  | bad_count(Text)
-  | unknown_part(Text)
-  | no_area(Text)
-
-pub data Mistake { line_number: Int, problem: Problem }
-
-pub Mistake is Shown {
-  fn text(self) -> Text { "line {@line_number}: {describe(@problem)}" }
-}
-
-fn describe(problem: Problem) -> Text {
-  match problem {
-    :not_utf8 => "the text isn't UTF-8"
-    :foreign_space(space) => "expected a plain space, but found U+{Int(space).hex(4).upper_ascii()}"
-    :break_in_comment => "a comment runs on past a line break that isn't LF or CR LF"
-    :unknown_keyword(word) =>
-      "expected 'strip', 'part', 'count', 'margin' or 'gap', but found '{word}'"
-    :incomplete_strip => "expected 'strip NAME WIDTH' or 'strip NAME WIDTH LENGTH'"
-    :incomplete_part => "expected 'part NAME X,Y X,Y X,Y ...', with at least three corners"
-    :incomplete_margin => "expected 'margin M'"
-    :incomplete_gap => "expected 'gap G'"
-    :incomplete_count => "expected 'count PART N'"
-    :repeated_margin => "the job already has a margin"
-    :repeated_gap => "the job already has a gap"
-    :repeated_count(name) => "'{name}' already has a count"
-    :missing_name(word) => "expected the part's name, which can't have a comma, but found '{word}'"
-    :numbered_coil(word) =>
-      "the name may be missing, since a coil's can't be a number like '{word}'"
-    :unprintable_name => "the name has a control character"
-    :repeated_name(name) => "'{name}' is already listed"
-    :bad_width(word) => "expected a width above 0, such as 25 or 12.7, but found '{word}'"
-    :bad_length(word) => "expected a length above 0, to at most three places, but found '{word}'"
-    :bad_spacing(word) => "expected 0 or more, to at most three places, but found '{word}'"
-    :bad_corner(word) => "expected X,Y in whole numbers from -10^18 to 10^18, but found '{word}'"
-    :bad_count(word) => "expected a count from 1 to 1000000, in digits, but found '{word}'"
-    :unknown_part(name) => "'{name}' has a count, but isn't a listed part"
-    :no_area(name) => "'{name}' has no area, since its corners all lie on one line"
-  }
-}
-
-// Collects a job a line at a time. A strip and a part may share a name.
-pub type Reader {
-  job: Job = Job {},
-  line_number: Int = 0,
-  strip_names: Set<Text> = Set(),
-  part_names: Set<Text> = Set(),
-  has_margin: Bool = false,
-  has_gap: Bool = false,
-  counts: Map<Text, CountLine> = Map(),  // By name, since a count may come before its part.
-}
-
-data CountLine { count: Count, line_number: Int }
-
-pub fn Reader.new() -> Reader { Reader {} }
-
-pub fn Reader.add_line(edit self, line: [u8]) {
-  @line_number += 1
-  @add_entry(line) catch problem { fail Mistake { line_number: @line_number, problem } }
-}
-
-pub fn Reader.finish(take self) -> Job {
-  for name, line in @counts {
-    if not @part_names.has(name) {
-      fail Mistake { line_number: line.line_number, problem: :unknown_part(name) }
-    }
-  }
-
-  for edit part in @job.parts {
-    if @counts.get(part.name) is some(line) { part.count = line.count }
-  }
-
-  @job
-}
-
-fn Reader.add_entry(edit self, line: [u8]) {
-  text = line.utf8() else fail Problem.not_utf8
-  words = words_of(text)
-  match words {
-    [] => {}
-    ["strip", name, width] => @add_strip(name, width, none)
-    ["strip", name, width, length] => @add_strip(name, width, length)
-    ["strip", ..] => fail Problem.incomplete_strip
-    ["part", ..] => @job.parts.push(parse_part(words[1..], @line_number, edit @part_names))
-    ["margin", margin] => {
-      if replace(edit @has_margin, true) { fail Problem.repeated_margin }
-      @job.margin = parse_spacing(margin)
-    }
-    ["margin", ..] => fail Problem.incomplete_margin
-    ["gap", gap] => {
-      if replace(edit @has_gap, true) { fail Problem.repeated_gap }
-      @job.gap = parse_spacing(gap)
-    }
-    ["gap", ..] => fail Problem.incomplete_gap
-    ["count", name, word] => {
-      if @counts.has(name) { fail Problem.repeated_count(name) }
-      count = parse_count(word) else fail Problem.bad_count(word)
-      @counts[name] = CountLine { count, line_number: @line_number }
-    }
-    ["count", ..] => fail Problem.incomplete_count
-    [keyword, ..] => fail Problem.unknown_keyword(keyword)
-  }
-}
-
-fn Reader.add_strip(edit self, name: Str, listed_width: Str, listed_length: Str?) {
-  // A bar whose name was left out would pass for a coil that's as wide as the bar is long.
-  if listed_length is none and Fraction.parse_decimal(name) is not none {
-    fail Problem.numbered_coil(name)
-  }
-
-  register(edit @strip_names, name)
-  width = parse_width(listed_width)
-  length = listed_length.map(word => parse_length(word))
-  @job.strips.push(Strip { name, width, listed_width, length })
-}
-
-// Returns the words that come before any comment.
-fn words_of(line: Str) -> List<Str> {
-  at = comment_start(line)
-  (entry, comment) = (line[..at], line[at..])
-
-  // Such a space looks like the end of a word, but would join two words into one.
-  if not entry.bytes.is_ascii() {
-    for char in entry.chars {
-      if char > '\u{7f}' and char.is_space() { fail Problem.foreign_space(char) }
-    }
-  }
-
-  // An editor may or may not start a new line at a break such as a lone CR, so there's no telling
-  // whether the text after one was meant as part of the comment.
-  if unicode.trim(comment).chars.any(is_line_break) { fail Problem.break_in_comment }
-  entry.words().list()
-}
-
-// Returns the line's size if it has no comment.
-fn comment_start(line: Str) -> Size {
-  for at, byte in line.bytes {
-    if byte == '#' and (at == 0 or line[at - 1].is_space()) { return at }
-  }
-
-  line.size
-}
-
-fn is_line_break(char: Char) -> Bool {
-  char is '\r' | '\u{b}' | '\u{c}' | '\u{85}' | '\u{2028}' | '\u{2029}'
-}
-
-// Takes the words that follow `part`.
-fn parse_part(words: [Str], line_number: Int, edit names: Set<Text>) -> Part {
-  // No corner is lost, since a part that lacked one could get a strip that it sticks out of. Any
-  // word with a comma may have been meant as one.
-  claim if succeeds {
-    every word in words {
-      if word.has(',') {
-        any point in result.outline { spells(word, point) }
-      }
-    }
-  }
-
-  // And none is made up.
-  claim if succeeds {
-    every point in result.outline {
-      any word in words { spells(word, point) }
-    }
-  }
-
-  [name, _, _, _, ..] = words else fail Problem.incomplete_part
-  if name.has(',') { fail Problem.missing_name(name) }
-  register(edit names, name)
-  Part { name, outline: words[1..].map(word => parse_corner(word)), line_number }
-}
-
-// The report tells strips and parts apart only by their names.
-fn register(edit names: Set<Text>, name: Str) {
-  if name.char_list().any(char => char.is_unsafe_to_print()) { fail Problem.unprintable_name }
-  if names.has(name) { fail Problem.repeated_name(name) }
-  names.add(name)
-}
-
-fn parse_width(word: Str) -> Fraction {
-  width = Fraction.parse_decimal(word) else fail Problem.bad_width(word)
-  if width.numerator.is_zero() { fail Problem.bad_width(word) }
-  width
-}
-
-fn parse_length(word: Str) -> Thousandths {
-  length = lengths.parse(word) else fail Problem.bad_length(word)
-  if length.is_zero() { fail Problem.bad_length(word) }
-  length
-}
-
-fn parse_spacing(word: Str) -> Thousandths {
-  lengths.parse(word) else fail Problem.bad_spacing(word)
-}
-
-fn parse_count(word: Str) -> Count? { Count.of(try word.parse_digits(10)) }
-
-fn parse_corner(word: Str) -> Point { parse_point(word) else fail Problem.bad_corner(word) }
-
-spec fn is_coordinate(text: [u8]) -> Bool {
-  parsed_int(text) is some(number) and number.abs() <= 1_000_000_000_000_000_000
-}
-
-spec fn spells(word: Str, point: Point) -> Bool {
-  word.cut(',') is (x, some(y)) and parsed_int(x) == point.x and parsed_int(y) == point.y
-}
-
-fn parse_point(word: Str) -> Point? {
-  claim (result is not none)
-    == (word.cut(',') is (x, some(y)) and is_coordinate(x) and is_coordinate(y))
-  claim if result is some(point) { spells(word, point) }
-
-  (x, y) = word.cut(',')
-  Point { x: try parse_coordinate(x), y: try parse_coordinate(try y) }
-}
-
-fn parse_coordinate(text: Str) -> Coordinate? { Coordinate.of(try text.to_int()) }

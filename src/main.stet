@@ -5,10 +5,11 @@
 import cli
 import io
 import system
-import ./job { Job, Mistake }
+import ./job { Job }
 import ./whole_degrees { Rounding }
 import ./order
 import ./plan { Placement }
+import ./reading { Reader }
 import ./report
 
 // Measures outlines, and picks the narrowest strip that holds each one. FILE, or standard input,
@@ -33,12 +34,10 @@ table Exit    | code: u8 {
 fn read_job(file: cli.FileOrDash?) -> Job {
   // What was read before an error or a mistake never passes for the whole job.
   claim if succeeds {
-    io.Reader.each_line returned _
-      and job.Reader.add_line never failed _
-      and job.Reader.finish returned _
+    io.Reader.each_line returned _ and Reader.add_line never failed _ and Reader.finish returned _
   }
 
-  var reader = job.Reader.new()
+  var reader = Reader.new()
   io.reader_or_stdin(file?.path()).each_line(line => reader.add_line(line))
   reader.finish()
 }

@@ -1,9 +1,10 @@
 // Joins the measures to the choice of a strip.
 import ./calipers { Grip }
 import ./geometry { Point }
-import ./job { Job, Mistake }
+import ./job { Job }
 import ./lengths { Thousandths, is_root_rounded_up }
 import ./measures { Measures, is_narrowest, is_tied, measure }
+import ./mistakes { Mistake }
 import ./plane { Arrow, Ratio, is_flat, side, square, squared_distance, squared_width_across }
 import ./proofs/angles
 import ./stock { Footprint, Need, Strip, is_the_choice, is_thrifty, strip_at }

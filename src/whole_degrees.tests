@@ -1,8 +1,8 @@
-import ./job
+import ./reading
 
 // Rounds the turn of the job's first part. The job must give that part a strip.
 fn rounding(text: Str, with_order: Bool = false) -> Rounding {
-  listed = job.parse(text)
+  listed = reading.parse(text)
   placement = plan.place_all(listed)[0]
   expect placement.strip is not none
   choose_turn(listed.parts[0].outline, placement, listed, with_order)

@@ -1,9 +1,9 @@
 // Jobs that have a mistake, and what the command says about them.
 import tasks
 import server/scenarios { run_command }
-import ../job
 import ../main { refusal, shop, with_tool }
 import ../plan
+import ../reading
 import ../report
 
 test "after a mistake, no part gets an answer" with scenarios {
@@ -141,7 +141,7 @@ test "a forgotten name doesn't turn a bar's length into its width" with scenario
 }
 
 fn answer(input: [u8]) -> List<Text> {
-  listed = job.parse(input)
+  listed = reading.parse(input)
   plan.place_all(listed).map(placement => report.describe("part", placement, listed, none))
 }
 

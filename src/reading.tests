@@ -1,3 +1,4 @@
+import big { Nat }
 import ./samples { points, written }
 
 // Reads a job from text. The tests of other modules use this too.
@@ -8,16 +9,16 @@ pub fn parse(text: [u8]) -> Job {
 }
 
 test "strips and parts come in any order, among comments and blank lines" {
-  job = parse("# A job.\npart a#1 0,0\t+4,0  0,-3 # 9,9\n\n  strip a#1 2.40\n")
+  listed = parse("# A job.\npart a#1 0,0\t+4,0  0,-3 # 9,9\n\n  strip a#1 2.40\n")
   outline = points([(0, 0), (4, 0), (0, -3)])
-  expect job.parts == [Part { name: "a#1", outline, line_number: 2 }]
-  expect job.strips.map(strip => "{strip.name} {strip.listed_width}") == ["a#1 2.40"]
-  expect job.strips[0].width.compare(Fraction.product_over(12, 1, 5)) == 0
+  expect listed.parts == [Part { name: "a#1", outline, line_number: 2 }]
+  expect listed.strips.map(strip => "{strip.name} {strip.listed_width}") == ["a#1 2.40"]
+  expect listed.strips[0].width.compare(Fraction.product_over(12, 1, 5)) == 0
 }
 
 test "a stray CR is harmless between words, or at either end of a line" {
-  job = parse("# A job.\r\r\n\rpart a 0,0\r 4,0\r 0,3\r# Pasted.\r \r\n")
-  expect job.parts
+  listed = parse("# A job.\r\r\n\rpart a 0,0\r 4,0\r 0,3\r# Pasted.\r \r\n")
+  expect listed.parts
     == [Part { name: "a", outline: points([(0, 0), (4, 0), (0, 3)]), line_number: 2 }]
 }
 
@@ -113,8 +114,8 @@ test "a job has at most one gap, of 0 or more" {
 
 test "a count may come before or after its part, and is otherwise 1" {
   parts = "part a 0,0 1,0 0,1\npart b 0,0 1,0 0,1\npart c 0,0 1,0 0,1"
-  job = parse("count c 1000000\n{parts}\ncount a {"0".repeat(30)}7")
-  expect job.parts.map(part => Int(part.count)) == [7, 1, 1_000_000]
+  listed = parse("count c 1000000\n{parts}\ncount a {"0".repeat(30)}7")
+  expect listed.parts.map(part => Int(part.count)) == [7, 1, 1_000_000]
 }
 
 test "a count is from 1 to a million in digits, and a listed part has at most one" {
@@ -171,13 +172,13 @@ fn Row.written(self, name: Str) -> Text {
 test "a job that's accepted has every strip and part that its writer sees" (rows: List<Row>) {
   var text = ""
   for at, row in rows { text.add(row.written("n{at}")) }
-  job = parse(text) catch _ {
+  listed = parse(text) catch _ {
     expect rows.any(row => row.ending is not :lf | :cr_lf)
     return
   }
 
-  expect job.strips.size == rows.count(row => row.entry is :strip)
-  expect job.parts.size == rows.count(row => row.entry is :part)
+  expect listed.strips.size == rows.count(row => row.entry is :strip)
+  expect listed.parts.size == rows.count(row => row.entry is :part)
 }
 
 fn mistake_in(text: Str) -> Text? {
@@ -212,8 +213,8 @@ test "no name holds white space, in ASCII or beyond it" {
   for code in 0..=0x3000 {
     space = Char.of(u32(code)) else continue
     if not space.is_space() { continue }
-    job = parse("{before}{space}{after}") catch _ { continue }
-    expect job.strips.map(strip => strip.name) + job.parts.map(part => part.name) == ["a"]
+    listed = parse("{before}{space}{after}") catch _ { continue }
+    expect listed.strips.map(strip => strip.name) + listed.parts.map(part => part.name) == ["a"]
   }
 }
 
