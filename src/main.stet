@@ -6,11 +6,11 @@ import cli
 import io
 import system
 import ./job { Job }
-import ./whole_degrees { Rounding }
 import ./order
 import ./plan { Placement }
 import ./reading { Reader }
 import ./report
+import ./whole_degrees { Rounding }
 
 // Measures outlines, and picks the narrowest strip that holds each one. FILE, or standard input,
 // has lines such as "strip narrow 12.7" and "part wedge 0,0 40,0 0,30". It may also have

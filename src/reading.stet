@@ -12,14 +12,14 @@ import ./geometry { Coordinate, Point }
 import ./job { Count, Job, Part }
 import ./lengths { Thousandths }
 import ./mistakes { Mistake, Problem }
+import ./names { Names }
 import ./stock { Strip }
 
-// Collects a job a line at a time. A strip and a part may share a name.
+// Collects a job a line at a time.
 pub type Reader {
   job: Job = Job {},
   line_number: Int = 0,
-  strip_names: Set<Text> = Set(),
-  part_names: Set<Text> = Set(),
+  names: Names = Names.new(),
   has_margin: Bool = false,
   has_gap: Bool = false,
   counts: Map<Text, CountLine> = Map(),  // By name, since a count may come before its part.
@@ -36,7 +36,7 @@ pub fn Reader.add_line(edit self, line: [u8]) {
 
 pub fn Reader.finish(take self) -> Job {
   for name, line in @counts {
-    if not @part_names.has(name) {
+    if not @names.has_part(name) {
       fail Mistake { line_number: line.line_number, problem: :unknown_part(name) }
     }
   }
@@ -56,7 +56,7 @@ fn Reader.add_entry(edit self, line: [u8]) {
     ["strip", name, width] => @add_strip(name, width, none)
     ["strip", name, width, length] => @add_strip(name, width, length)
     ["strip", ..] => fail Problem.incomplete_strip
-    ["part", ..] => @job.parts.push(parse_part(words[1..], @line_number, edit @part_names))
+    ["part", ..] => @job.parts.push(parse_part(words[1..], @line_number, edit @names))
     ["margin", margin] => {
       if replace(edit @has_margin, true) { fail Problem.repeated_margin }
       @job.margin = parse_spacing(margin)
@@ -78,12 +78,7 @@ fn Reader.add_entry(edit self, line: [u8]) {
 }
 
 fn Reader.add_strip(edit self, name: Str, listed_width: Str, listed_length: Str?) {
-  // A bar whose name was left out would pass for a coil that's as wide as the bar is long.
-  if listed_length is none and Fraction.parse_decimal(name) is not none {
-    fail Problem.numbered_coil(name)
-  }
-
-  register(edit @strip_names, name)
+  if listed_length is none { @names.add_coil(name) } else { @names.add_bar(name) }
   width = parse_width(listed_width)
   length = listed_length.map(word => parse_length(word))
   @job.strips.push(Strip { name, width, listed_width, length })
@@ -94,12 +89,7 @@ fn words_of(line: Str) -> List<Str> {
   at = comment_start(line)
   (entry, comment) = (line[..at], line[at..])
 
-  // Such a space looks like the end of a word, but would join two words into one.
-  if not entry.bytes.is_ascii() {
-    for char in entry.chars {
-      if char > '\u{7f}' and char.is_space() { fail Problem.foreign_space(char) }
-    }
-  }
+  names.refuse_foreign_spaces(entry)
 
   // An editor may or may not start a new line at a break such as a lone CR, so there's no telling
   // whether the text after one was meant as part of the comment.
@@ -121,7 +111,7 @@ fn is_line_break(char: Char) -> Bool {
 }
 
 // Takes the words that follow `part`.
-fn parse_part(words: [Str], line_number: Int, edit names: Set<Text>) -> Part {
+fn parse_part(words: [Str], line_number: Int, edit taken: Names) -> Part {
   // No corner is lost, since a part that lacked one could get a strip that it sticks out of. Any
   // word with a comma may have been meant as one.
   claim if succeeds {
@@ -140,16 +130,8 @@ fn parse_part(words: [Str], line_number: Int, edit names: Set<Text>) -> Part {
   }
 
   [name, _, _, _, ..] = words else fail Problem.incomplete_part
-  if name.has(',') { fail Problem.missing_name(name) }
-  register(edit names, name)
+  taken.add_part(name)
   Part { name, outline: words[1..].map(word => parse_corner(word)), line_number }
-}
-
-// The report tells strips and parts apart only by their names.
-fn register(edit names: Set<Text>, name: Str) {
-  if name.char_list().any(char => char.is_unsafe_to_print()) { fail Problem.unprintable_name }
-  if names.has(name) { fail Problem.repeated_name(name) }
-  names.add(name)
 }
 
 fn parse_width(word: Str) -> Fraction {

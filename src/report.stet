@@ -3,12 +3,12 @@ import ./calipers { Grip }
 import ./figures
 import ./fraction { Fraction }
 import ./job { Count, Job }
-import ./whole_degrees { Rounding }
 import ./measures { Span, squared_sides }
 import ./order { Order }
 import ./plan { Placement }
 import ./rows { Batch, Cut }
 import ./stock { Strip }
+import ./whole_degrees { Rounding }
 
 // There's a rounding only with --whole-degrees.
 pub fn describe(name: Str, placement: Placement, listed: Job, rounding: Rounding?) -> Text {
