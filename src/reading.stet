@@ -6,11 +6,11 @@
 //     gap 2
 //     count wedge 7
 //     part wedge 0,0 40,0 0,30  # A comment.
-import unicode
 import ./fraction { Fraction }
 import ./geometry { Coordinate, Point }
 import ./job { Count, Job, Part }
 import ./lengths { Thousandths }
+import ./lines
 import ./mistakes { Mistake, Problem }
 import ./names { Names }
 import ./stock { Strip }
@@ -50,7 +50,7 @@ pub fn Reader.finish(take self) -> Job {
 
 fn Reader.add_entry(edit self, line: [u8]) {
   text = line.utf8() else fail Problem.not_utf8
-  words = words_of(text)
+  words = lines.words_of(text)
   match words {
     [] => {}
     ["strip", name, width] => @add_strip(name, width, none)
@@ -82,32 +82,6 @@ fn Reader.add_strip(edit self, name: Str, listed_width: Str, listed_length: Str?
   width = parse_width(listed_width)
   length = listed_length.map(word => parse_length(word))
   @job.strips.push(Strip { name, width, listed_width, length })
-}
-
-// Returns the words that come before any comment.
-fn words_of(line: Str) -> List<Str> {
-  at = comment_start(line)
-  (entry, comment) = (line[..at], line[at..])
-
-  names.refuse_foreign_spaces(entry)
-
-  // An editor may or may not start a new line at a break such as a lone CR, so there's no telling
-  // whether the text after one was meant as part of the comment.
-  if unicode.trim(comment).chars.any(is_line_break) { fail Problem.break_in_comment }
-  entry.words().list()
-}
-
-// Returns the line's size if it has no comment.
-fn comment_start(line: Str) -> Size {
-  for at, byte in line.bytes {
-    if byte == '#' and (at == 0 or line[at - 1].is_space()) { return at }
-  }
-
-  line.size
-}
-
-fn is_line_break(char: Char) -> Bool {
-  char is '\r' | '\u{b}' | '\u{c}' | '\u{85}' | '\u{2028}' | '\u{2029}'
 }
 
 // Takes the words that follow `part`.
