@@ -33,7 +33,9 @@ spec fn Purchase.is_sized_for(self, strip: Strip, sizes: Sizes) -> Bool {
   }
 }
 
-// How many copies of a part are wanted, and on which strip.
+// How many copies of a part are wanted, and on which strip. This is copied out of the job so that
+// `work_out` can't see an outline. That's what proves `outlines_are_ignored`, and so that moving a
+// part can't change the order.
 data Demand { count: Count, strip: Size? }
 
 spec fn Demand.copies_on(self, strip: Size?) -> Int {
@@ -88,6 +90,8 @@ pub fn for_job(listed: Job, placements: [Placement]) -> Order {
   work_out(demands_of(listed, placements), listed.strips, sizes)
 }
 
+// This is apart from `for_job` for the reason that's given at Demand. `for_job` knows it only by
+// its claims, so they have to say all that `for_job`'s do, in terms of the demands.
 fn work_out(demands: [Demand], strips: [Strip], sizes: Sizes) -> Order {
   claim result.purchases.size == strips.size
   claim every at, purchase in result.purchases { purchase.is_sized_for(strips[at], sizes) }

@@ -114,8 +114,6 @@ pub fn Strip.fits_exactly(self, need: Need) -> Bool {
 
 // Returns the position of the narrowest strip that holds a part, or of the first, if several tie.
 pub fn choose(strips: [Strip], need: Need) -> Size? {
-  claim if result is some(at) { at < strips.size and strips[at].admits(need.footprint()) }
-
   claim is_thrifty(strip_at(strips, result), strips, need.footprint())
   claim if result is some(at) { is_first_of_its_width(strips, at, need.footprint()) }
 
