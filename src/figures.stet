@@ -6,7 +6,8 @@ import ./geometry { Vector }
 import ./lengths { Thousandths }
 import ./turns { Turn, WholeTurn, leveling }
 
-const places = 3
+// How many places are shown of a number that has to be rounded.
+const rounded_places = 3
 
 // Writes a fraction in lowest terms, as in 144/25 or 25.
 pub fn exact(value: Fraction) -> Text {
@@ -20,19 +21,22 @@ pub fn decimal(value: Fraction) -> Text { square_root(value.squared()) }
 
 // Writes a length as a decimal, given its square. A half is rounded up.
 pub fn square_root(square: Fraction) -> Text {
-  scaled = square.numerator.mul(Nat.from_u64(10).pow(2 * places))
+  scaled = square.numerator.mul(Nat.from_u64(10).pow(2 * rounded_places))
   halves = quotient(scaled.shl(2), square.denominator).sqrt()
   rounded = halves.add(Nat.from_u64(1)).shr(1)
 
-  text = with_point(rounded)
+  text = with_point(rounded, rounded_places)
   is_exact = rounded.mul(rounded).mul(square.denominator) == scaled
   if is_exact { text.without_trailing_zeros() } else { "~{text}" }
 }
 
 // Writes a length in full, as in 50 or 10.154.
-pub fn length(value: Thousandths) -> Text { with_point(value).without_trailing_zeros() }
+pub fn length(value: Thousandths) -> Text {
+  with_point(value, lengths.places).without_trailing_zeros()
+}
 
-fn with_point(value: Thousandths) -> Text {
+// Writes value / 10^places.
+fn with_point(value: Nat, places: Size) -> Text {
   digits = value.decimal().pad_start(places + 1, '0')
   point = digits.size - places
   "{digits[..point]}.{digits[point..]}"
@@ -62,5 +66,5 @@ fn degrees(turn: Turn) -> Text {
   if turn.rise == turn.run { return "45" }
 
   // No other slope between grid points is a terminating decimal of degrees.
-  "~{F64(turn.rise).atan2(F64(turn.run)).to_degrees().to_fixed(places)}"
+  "~{F64(turn.rise).atan2(F64(turn.run)).to_degrees().to_fixed(rounded_places)}"
 }

@@ -17,6 +17,12 @@ test "only a rounded decimal is marked" {
   expect square_root(ratio(99_999_999, 1_000_000)) == "~10.000"
 }
 
+test "a length is written in full" {
+  expect length(Nat.from_u64(50_000)) == "50"
+  expect length(Nat.from_u64(10_154)) == "10.154"
+  expect length(Nat.from_u64(1)) == "0.001"
+}
+
 test "a root is right to the nearest thousandth" (over: u32, under: u16) {
   written =
     square_root(ratio(over, Int(under) + 1)).trim_prefix("~").to_float() else panic("a number")

@@ -5,6 +5,10 @@ import ./plane { Ratio }
 
 pub type Thousandths = Nat
 
+// The decimal places that a Thousandths stands for. This follows from the type, and isn't a
+// setting.
+pub const places = 3
+
 pub spec fn in_units(thousandths: Int) -> Ratio { Ratio { over: thousandths, under: 1000 } }
 
 // Reads a decimal that has at most three places.
