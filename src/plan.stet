@@ -6,7 +6,7 @@ import ./lengths { Thousandths, is_root_rounded_up }
 import ./measures { Measures, is_narrowest, is_tied, measure }
 import ./mistakes { Mistake }
 import ./plane { Arrow, Ratio, is_flat, side, square, squared_distance, squared_width_across }
-import ./proofs/angles
+import ./proofs/arithmetic
 import ./stock { Footprint, Need, Strip, is_the_choice, is_thrifty, strip_at }
 
 part proofs/plan

@@ -14,7 +14,6 @@ import ./lengths { Thousandths }
 import ./measures { Measures }
 import ./plan { Placement }
 import ./plane { Arrow, Ratio, square }
-import ./proofs/angles
 import ./sines { Bounds }
 import ./stock { Need, Strip }
 import ./turns { WholeTurn }

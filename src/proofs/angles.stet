@@ -4,30 +4,9 @@
 import ../geometry { Point }
 import ../hull { wraps }
 import ../plane { Arrow, Ratio, area_along, cross, dot, extent, square, squared_width_across }
+import ./arithmetic
 import ./opposites { contact_arrow, is_normal, overlap, same_contacts, turned_right }
 import ./sectors { Sector, edge_at }
-
-// The geometric mean of two numbers is at most their average.
-proof fn means(a: Int, b: Int, low: Int) {
-  require a >= 0, b >= 0, low * low <= a * b
-  claim 2 * low <= a + b
-  claim if low * low < a * b { 2 * low < a + b }
-}
-
-pub proof fn squares_keep_order(a: Int, b: Int) {
-  require a >= 0, b >= 0
-  claim (a <= b) == (a * a <= b * b), (a < b) == (a * a < b * b)
-}
-
-pub proof fn products_keep_order(a: Int, b: Int, c: Int, d: Int) {
-  require 0 <= a <= b, 0 <= c <= d
-  claim 0 <= a * c <= b * d
-}
-
-pub proof fn scaling_keeps_order(a: Int, b: Int, factor: Int) {
-  require factor > 0
-  claim (a * factor <= b * factor) == (a <= b)
-}
 
 // How far dot(x, p) * dot(y, q) is above `floor` times dot(x, y), scaled to a whole number.
 spec fn surplus(floor: Ratio, p: Arrow, q: Arrow, x: Arrow, y: Arrow) -> Int {
@@ -59,6 +38,7 @@ proof fn mixed_surplus(floor: Ratio, p: Arrow, q: Arrow, u: Arrow, v: Arrow) {
   )
 }
 
+// `mixed_surplus` with each dot product as a plain number.
 proof fn mixed_terms(
   over: Int,
   under: Int,
@@ -83,8 +63,8 @@ proof fn mixed_terms(
   claim 2 * (over * uv) <= up * vq * under + vp * uq * under
   claim if over > 0 and uv * uv < uu * vv { 2 * (over * uv) < up * vq * under + vp * uq * under }
 
-  products_keep_order(over * uu, up * uq * under, over * vv, vp * vq * under)
-  means(up * vq * under, vp * uq * under, over * uv)
+  arithmetic.products_keep_order(over * uu, up * uq * under, over * vv, vp * vq * under)
+  arithmetic.means(up * vq * under, vp * uq * under, over * uv)
 }
 
 proof fn surplus_is_linear(
@@ -127,7 +107,7 @@ proof fn no_dip(floor: Ratio, p: Arrow, q: Arrow, sector: Sector, direction: Arr
   // So its surplus is made of three terms, none of them negative.
   prove scale * scale * surplus(floor, p, q, direction, direction)
     == a * a * surplus(floor, p, q, u, u) + a * b * mixed + b * b * surplus(floor, p, q, v, v)
-  weighted_sum(
+  arithmetic.weighted_sum(
     scale,
     a,
     b,
@@ -136,13 +116,6 @@ proof fn no_dip(floor: Ratio, p: Arrow, q: Arrow, sector: Sector, direction: Arr
     mixed,
     surplus(floor, p, q, v, v),
   )
-}
-
-proof fn weighted_sum(scale: Int, a: Int, b: Int, total: Int, x: Int, y: Int, z: Int) {
-  require scale > 0, a >= 0, b >= 0, x >= 0, y >= 0, z >= 0
-  require scale * scale * total == a * a * x + a * b * y + b * b * z
-  claim total >= 0
-  claim if a > 0 and b > 0 and y > 0 { total > 0 }
 }
 
 spec fn product_at(p: Arrow, q: Arrow, direction: Arrow) -> Ratio {

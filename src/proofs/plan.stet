@@ -19,7 +19,7 @@ proof fn point_is_below_the_top(
   prove height == plane.reach(downward, grip.from) - plane.reach(downward, point)
   prove top - height == plane.reach(upward, grip.top) - plane.reach(upward, point)
   prove plane.leads(upward, grip.top, point)
-  angles.squares_keep_order(height, top)
+  arithmetic.squares_keep_order(height, top)
   calipers.height_is_the_width(grip, outline)
   squared = Ratio { over: square(height), under: squared_distance(grip.from, grip.to) }
   stock.spans_what_is_narrower(strip, margin, squared, grip.exact_squared_height())
@@ -35,7 +35,7 @@ proof fn point_is_behind_the_front(grip: Grip, outline: [Point], blank: Int, poi
   front = plane.dot(forward, plane.arrow(grip.back, grip.front))
   prove ahead == plane.reach(backward, grip.back) - plane.reach(backward, point)
   prove front - ahead == plane.reach(forward, grip.front) - plane.reach(forward, point)
-  angles.squares_keep_order(ahead, front)
+  arithmetic.squares_keep_order(ahead, front)
 }
 
 proof fn narrower_is_admitted(

@@ -13,6 +13,7 @@ import ../plane {
 import ../plan { Placement }
 import ../stock { Strip }
 import ./angles
+import ./arithmetic
 import ./opposites
 
 // Any flip or quarter turn of the grid, and then a shift.
@@ -337,7 +338,7 @@ proof fn quotients_agree(
   factor = short.over * area_b.under
   prove long.over * area_b.under * factor == square(area.over * area_b.under)
   prove long_b.over * area.under * factor == square(area_b.over * area.under)
-  angles.scaling_keeps_order(long.over * area_b.under, long_b.over * area.under, factor)
+  arithmetic.scaling_keeps_order(long.over * area_b.under, long_b.over * area.under, factor)
 }
 
 proof fn line_moves(motion: Motion, a: Point, b: Point, c: Point, after: [Point]) {
