@@ -1,17 +1,17 @@
 # Rotating Caliper Measurer
 
-Measures each part's narrowest width, longest span and smallest enclosing rectangle at any angle,
-and picks the narrowest stock strip that holds it. Every comparison is exact, so a part that fits
-with nothing to spare is accepted. With `--order`, it also works out how much stock to buy.
-With `--whole-degrees`, it rounds the turns for a table that can't be set any finer.
+This command is for a shop that buys material in strips, and is sent outlines of parts that are drawn
+at any angle. For each part, it says which of the shop's strips is the narrowest that will hold it,
+and how to turn the part to lay it there. It also gives the part's narrowest width, its longest span
+and its smallest enclosing rectangle. Every comparison is exact, so a part that fits with nothing to
+spare is accepted.
 
-    stet build
-    tmp/main examples/shop.job
-    tmp/main --order examples/order.job
-    tmp/main --whole-degrees examples/shop.job
+## Running it
 
-With no file, or with `-`, it reads standard input:
+Build the program in this folder, and give it a *job*, which lists the strips and the parts. This job
+has two strips, which are 40 and 24 wide, and a triangle that's given by its corners.
 
+    $ stet build
     $ printf 'strip wide 40\nstrip narrow 24\npart wedge 0,0 40,0 0,30\n' | tmp/main
     part wedge
       width      24 (squared: 576), from edge (40,0)-(0,30) to (0,0)
@@ -20,7 +20,20 @@ With no file, or with `-`, it reads standard input:
       strip      narrow (24 wide), with nothing to spare
       turn       ~36.870 degrees counterclockwise, to lay edge (40,0)-(0,30) along the strip
 
+The wedge is 40 by 30 as it's drawn, but with its long edge along the strip it's only 24 wide, so it
+gets the narrow one.
+
+The program reads standard input if it's given no file, or `-`. With `--order`, it also works out how
+much stock to buy. With `--whole-degrees`, it rounds the turns for a table that can't be set any
+finer. These commands try each on a sample file:
+
+    tmp/main examples/shop.job
+    tmp/main --order examples/order.job
+    tmp/main --whole-degrees examples/shop.job
+
 ## The job
+
+A job is a text file with these kinds of line.
 
 | Line | Meaning |
 |-|-|
@@ -63,6 +76,23 @@ two margins is at most LENGTH. The narrowest such strip wins, and then the first
 
 **No other angle is tried for a short bar.** A part that's 24 by 50 gets `no listed strip is both
 wide and long enough` from a bar that's 50 wide and 24 long, though it would fit crosswise.
+
+## The report
+
+- A number that begins with `~` is rounded to three places. The fraction beside it is exact.
+- An edge is one of the convex hull's, so it may bridge a dent in the outline.
+- One side of the rectangle lies on its edge, and the other three touch the corners that follow. Of
+  several rectangles with the least area, it's the one with the shortest side.
+- The strip runs along the x axis, and y points up. Lay the part by the edge that `turn` names,
+  if it names one, since an angle with a `~` may not do for a tight fit.
+
+| Exit code | Meaning |
+|-|-|
+| 0 | Every part has a strip. |
+| 1 | Some part fits no strip. All the parts are still reported. |
+| 2 | The job can't be read or has a mistake, or the command line is wrong. No part is reported. |
+| 3 | The report couldn't be written in full. |
+| 141 | The report's reader stopped early, as `head` does. |
 
 ## The order
 
@@ -109,100 +139,132 @@ adding it would withhold says so, on bars and coils alike:
 
       turn       37 degrees clockwise; longer than its blank, so not for an order
 
-## The report
+## What's proved, and what's only tested
 
-- A number that begins with `~` is rounded to three places. The fraction beside it is exact.
-- An edge is one of the convex hull's, so it may bridge a dent in the outline.
-- One side of the rectangle lies on its edge, and the other three touch the corners that follow. Of
-  several rectangles with the least area, it's the one with the shortest side.
-- The strip runs along the x axis, and y points up. Lay the part by the edge that `turn` names,
-  if it names one, since an angle with a `~` may not do for a tight fit.
+A rule that's proved holds of the exact answers, for every job. Reading the job and printing the
+answers are mostly only tested. "Any angle" means any direction from one whole-number point to
+another, however far apart they are. `stet prove` checks the proofs, and `stet test --scripts` runs
+the tests.
 
-| Exit code | Meaning |
-|-|-|
-| 0 | Every part has a strip. |
-| 1 | Some part fits no strip. All the parts are still reported. |
-| 2 | The job can't be read or has a mistake, or the command line is wrong. No part is reported. |
-| 3 | The report couldn't be written in full. |
-| 141 | The report's reader stopped early, as `head` does. |
+### Reading a job
 
-## What's proved
-
-These rules are proved of the exact answers, for every job. Reading the job and printing the answers
-are mostly only tested. "Any angle" means any direction from one whole-number point to another,
-however far apart they are.
-
-- When a part is laid with the edge that gives its width along one side margin, no corner enters
-  either side margin or sticks out of the blank. Nor does one when it's laid by a tied edge that
-  `--whole-degrees` takes instead. A chosen bar has room for the blank and two margins.
-- If, inside its margins, a listed strip is wide enough at any angle and long enough for the blank,
-  the part gets a listed strip that's no wider. Of such strips with one width, it gets the first.
-- At no angle that gives the least width is the part shorter than as it's laid.
-- The width is the least at any angle, the span is the greatest distance between two corners, and no
-  enclosing rectangle at any angle has less area, or the same area and a shorter side. The corners
-  found are the part's own, and give those measures.
-- Shifting a part, or mirroring it in an axis or a diagonal, changes none of its width, its span, its
-  rectangle's area and sides, its blank, its strip, the order, or whether it has an area.
-- Every copy of a part that has a strip is ordered exactly once, on that strip. Every copy of any
-  other part is listed as not ordered.
-- Each bar's blanks, gaps, margins and offcut add up to its listed length. A coil is exactly as long
-  as its blanks, gaps and margins.
-- A job is refused for a part with no area if, and only if, some part's corners all lie on one line.
-- Finding a part's width, span and rectangle always ends, and can't overflow or crash, given enough
-  memory and stack.
-
-The rest of the program isn't proved never to crash. Two rules rest on a check that's made on every
-call, and that would stop the program before it gave a wrong answer:
-
-- A blank is the part's length, rounded up to the next thousandth if it isn't one already.
-- No bar is overfilled.
-
-src/plan.stet, src/order.stet and src/proofs/symmetry.stet state those claims, in the terms of
-src/plane.stet and src/rows.stet.
-
-Less is proved of the code around them:
+These rules are proved:
 
 - A word is read as a corner, or as a decimal, only if it is one, and then with its exact value.
 - Once a part's line has been split into words, no corner is lost or made up: every word with a
   comma becomes a corner, or else the line is refused.
+- A job is refused for a part with no area if, and only if, some part's corners all lie on one line.
+
+The rest of reading is only tested: splitting lines and words, names, comments, counts, the limit of
+three places, refusing a width or length of 0, putting each entry in the job, and counting lines. So
+it's only tested that every mistake is found, and reported with its own line. That includes a coil
+that's named by a number, and each of Unicode's spaces at each place in a line.
+
+### The measures
+
+These rules are proved:
+
+- The width is the least at any angle, the span is the greatest distance between two corners, and no
+  enclosing rectangle at any angle has less area, or the same area and a shorter side. The corners
+  found are the part's own, and give those measures.
+- At no angle that gives the least width is the part shorter than as it's laid.
+- Shifting a part, or mirroring it in an axis or a diagonal, changes none of its width, its span, its
+  rectangle's area and sides, its blank, its strip, the order, or whether it has an area.
+
+Which corners are named when several give the same measure is only tested, on a few examples.
+
+### The strip and the blank
+
+These rules are proved:
+
+- When a part is laid with the edge that gives its width along one side margin, no corner enters
+  either side margin or sticks out of the blank. A chosen bar has room for the blank and two margins.
+- If, inside its margins, a listed strip is wide enough at any angle and long enough for the blank,
+  the part gets a listed strip that's no wider. Of such strips with one width, it gets the first.
+
+A blank is the part's length, rounded up to the next thousandth if it isn't one already. That's
+checked on every call, and the check would stop the program before it gave a wrong answer.
+
+Which reason is given for a part that has no strip is only tested.
+
+### Turns
+
+These rules are proved:
+
 - The turn that's worked out for an edge, as a slope and a direction, makes that edge level.
+- If `--whole-degrees` lays a part by a tied edge, no corner enters either side margin or sticks out
+  of the blank.
 - At a rounded turn, a part that has a strip fits between the side margins and between a bar's end
   margins. With or without `--order`, it fits its blank too, unless the turn is marked for the
   warning, which it never is with `--order`. This proof relies on a table of sines that's only
-  tested. It leaves out turns that were already none, 45 or 90, which lay the part by an edge, as in
-  the first rule above.
+  tested. It leaves out turns that were already none, 45 or 90, since those lay the part by an edge.
+
+The rest of `--whole-degrees` is only tested. Generated parts are turned by the printed angle, and
+measured against their stock. The tests check that:
+
+- The degree is the nearest, even for the slopes that come closest to each half.
+- A part which fits is rounded, the turn which was checked is the one that's printed, and no other
+  line changes.
+- Turns of none, 45 and 90 stay as they are, and no other turn skips the check for fit.
+- A tied edge which needs none, 45 or 90 is found, and is the first such. That's tried on 2,000 or so
+  small triangles too.
+- `don't round it` and the warning on blanks are printed just where they're due, and the count of
+  parts with no rounded turn is right.
+
+### The order
+
+These rules are proved:
+
+- Every copy of a part that has a strip is ordered exactly once, on that strip. Every copy of any
+  other part is listed as not ordered.
+- Each bar's blanks, gaps, margins and offcut add up to its listed length. A coil is exactly as long
+  as its blanks, gaps and margins.
+
+No bar is overfilled. That's checked on every call, and the check would stop the program before it
+gave a wrong answer.
+
+Which bar each copy goes in is only tested, and so are how many bars are ordered, which bars share a
+line, and the order's text. Generated jobs are compared with a model that places one copy at a time.
+
+### The report and the exit code
+
+These rules are proved:
+
 - A report is begun if, and only if, the whole job was read and measured with no mistake found.
 - The exit code is 2 if the job couldn't be read or a mistake was found, and 3 if writing the report
   failed. Otherwise it's 1 if any part has no strip, and 0 if all have one. A crash or a closed pipe
   ends the program before it can choose a code.
 
-## What's only tested
+The report's text is only tested: that each part gets its own block, which corners and figures go
+where, their rounding, "nothing to spare", and the turn in degrees. src/audit.tests reads all of that
+back from the printed report, turns the drawn part by the printed angle, and compares it with a
+search of every pair of corners. It's run on parts from 3 units across to the whole grid. The exit
+codes for a wrong command line and a closed pipe are only tested too.
 
-- The rest of reading: splitting lines and words, names, comments, counts, the limit of three
-  places, refusing a width or length of 0, putting each entry in the job, and counting lines. So it's
-  only tested that every mistake is found, and reported with its own line. That includes a coil
-  that's named by a number, and each of Unicode's spaces at each place in a line.
-- Which bar each copy goes in, and so how many bars are ordered, which bars share a line, and the
-  order's text. Generated jobs are compared with a model that places one copy at a time.
-- Which reason is given for a part that has no strip.
-- The report's text: that each part gets its own block, which corners and figures go where, their
-  rounding, "nothing to spare", and the turn in degrees. src/audit.tests reads all of that back from
-  the printed report, turns the drawn part by the printed angle, and compares it with a search of
-  every pair of corners. It's run on parts from 3 units across to the whole grid.
-- The rest of `--whole-degrees`: that the degree is the nearest, even for the slopes that come closest
-  to each half, that a part which fits is rounded, that the turn which was checked is the one that's
-  printed, and that no other line changes. It's also only tested that turns of none, 45 and 90 stay
-  as they are, and that no other turn skips the check for fit. Generated parts are turned by the
-  printed angle, and measured against their stock.
-- That a tied edge which needs none, 45 or 90 is found, and is the first such, on 2,000 or so small
-  triangles and on generated parts.
-- That `don't round it` and the warning on blanks are printed just where they're due, and the count
-  of parts with no rounded turn.
-- The exit codes for a wrong command line and a closed pipe.
-- Which corners are named when several give the same measure, on a few examples.
-- Speed. An outline of n corners takes time in proportion to n log n. The tests run 200,000 corners,
-  and by hand two million took about a second, or two with `--whole-degrees`. Each part is compared
-  with each strip. Ordering 10,000 parts takes under a second, whatever their counts. That time grows
-  with the square of the number of parts on one kind of bar, and 50,000 took about 10 seconds.
+### Crashes and speed
 
-Outside of measuring, an index or a sum that the compiler couldn't prove safe is checked at run time.
+It's proved that finding a part's width, span and rectangle always ends, and can't overflow or crash,
+given enough memory and stack. The rest of the program isn't proved never to crash. There, an index
+or a sum that the compiler couldn't prove safe is checked at run time.
+
+Speed is only tested. An outline of n corners takes time in proportion to n log n. The tests run
+200,000 corners, and by hand two million took about a second, or two with `--whole-degrees`. Each
+part is compared with each strip. Ordering 10,000 parts takes under a second, whatever their counts.
+That time grows with the square of the number of parts on one kind of bar, and 50,000 took about 10
+seconds.
+
+## The code
+
+src/main.stet calls these modules of src/ in turn:
+
+| Module | What it does |
+|-|-|
+| reading.stet | It reads the job, with the help of lines.stet and names.stet. |
+| plan.stet | It measures each part by measures.stet, and picks its strip by stock.stet. |
+| whole_degrees.stet | It chooses each part's turn for `--whole-degrees`. |
+| order.stet | It works out what to buy for `--order`, and lays out the copies by rows.stet. |
+| report.stet | It writes the answers. |
+
+The main claims are in plan.stet, whole_degrees.stet, order.stet and proofs/symmetry.stet, in the
+terms of plane.stet and rows.stet. The tests that run the whole command are in main.tests and
+end_to_end/. NOTES.md has the rules that must always hold, and the finer ones that aren't given here.
