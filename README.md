@@ -69,7 +69,8 @@ page looks like any other, so the message gives the first one's code, such as `U
 ## Choosing a strip
 
 A part is laid at its least width. If several edges give that width, it's laid by the one that makes
-it shortest along the strip, compared exactly. That length, rounded up to a thousandth, is its *blank*.
+it shortest along the strip, compared exactly. That length, rounded up to a thousandth, is its
+*blank*.
 
 A strip holds the part if the width plus two margins is at most WIDTH and, for bars, the blank plus
 two margins is at most LENGTH. The narrowest such strip wins, and then the first listed.

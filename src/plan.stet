@@ -111,9 +111,10 @@ fn place(outline: [Point], strips: [Strip], margin: Thousandths) -> Placement? {
   var placement = Placement { measures: found, blank, strip: none }
   placement.strip = stock.choose(strips, placement.need(margin))
 
-  // The strip and the blank are chosen for the narrowest grip, and serve any that ties with it.
   spec measured = placement.measures
   proof tied_grip_is_safe(placement, measured.narrowest, outline, strips, margin.value())
+
+  // The strip and the blank are chosen for the narrowest grip, and serve any that ties with it.
   prove every tie in measured.ties { placement.is_safe(tie, outline, strips, margin.value()) } by {
     tied_grip_is_safe(placement, tie, outline, strips, margin.value())
   }
