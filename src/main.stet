@@ -5,7 +5,7 @@
 import cli
 import io
 import system
-import ./job { Job }
+import ./job { Job, Part }
 import ./order
 import ./plan { Placement }
 import ./reading { Reader }
@@ -42,20 +42,24 @@ fn read_job(file: cli.FileOrDash?) -> Job {
   reader.finish()
 }
 
-// Returns an entry for each part, which is none without --whole-degrees.
-fn round_turns(listed: Job, placements: [Placement], options: Options) -> List<Rounding?> {
-  List.filled_by(placements.size, at => if options.whole_degrees {
-    whole_degrees.choose_turn(listed.parts[at].outline, placements[at], listed, options.order)
-  } else {
-    none
-  })
+// Returns none without --whole-degrees.
+fn round_turn(part: Part, placement: Placement, listed: Job, options: Options) -> Rounding? {
+  if not options.whole_degrees { return none }
+  whole_degrees.choose_turn(part.outline, placement, listed, options.order)
 }
 
-fn print_report(listed: Job, placements: [Placement], roundings: [Rounding?], with_order: Bool) {
+// Asks for each part's rounding only as it comes to that part, so that a reader who stops early, as
+// `head` does, doesn't wait for the rest.
+fn print_report(
+  listed: Job,
+  placements: [Placement],
+  with_order: Bool,
+  rounding_at: fn(Size) -> Rounding?,
+) {
   io.with_stdout(add => {
     for at, part in listed.parts {
       if at > 0 { add("\n") }
-      add(report.describe(part.name, placements[at], listed, roundings[at]))
+      add(report.describe(part.name, placements[at], listed, rounding_at(at)))
       if with_order { add(report.blank_line(placements[at], part.count)) }
     }
 
@@ -96,12 +100,16 @@ fn main() -> u8 {
   options = cli.read<Options>("calipers") catch e { return cli.report(e) }
   listed = read_job(options.file) catch e { return stop(:bad_input, "{e}") }
   placements = plan.place_all(listed) catch e { return stop(:bad_input, "{e}") }
-  roundings = round_turns(listed, placements, options)
-  print_report(listed, placements, roundings, options.order) catch e {
+
+  var withheld = 0
+  print_report(listed, placements, options.order, at => {
+    rounding = round_turn(listed.parts[at], placements[at], listed, options)
+    if rounding is some(:withheld) { withheld += 1 }
+    rounding
+  }) catch e {
     return stop(:output_lost, "the output is incomplete: {e}")
   }
 
-  withheld = roundings.count(rounding => rounding is some(:withheld))
   if withheld > 0 {
     Log.line("calipers: no rounded turn for {system.unquoted_line(withheld.with_noun("part"))}")
   }
